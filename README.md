@@ -1,0 +1,2 @@
+# titletrim
+Removes the wording that sibling labels share and lifts it into headings.

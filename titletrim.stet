@@ -1,0 +1,3 @@
+// Removes the wording that sibling labels share and lifts it into headings.
+
+pub module
