@@ -1,0 +1,179 @@
+// Finds a label's words, which are the parts that no cut may split. A number counts as a word.
+// Whatever lies between two words is a separator.
+
+import unicode
+
+// Where a word is in its label, in bytes.
+pub data Word { start: Size, end: Size }
+
+// Only these marks and dashes can separate words. Any other symbol, such as $, %, + or an
+// apostrophe, belongs to the word that it touches.
+fn is_mark(char: Char) -> Bool {
+  char is '_' | '/' | '\\' | '|' | ':' | ';' | ',' | '.' | '!' | '?' | '=' | '·' | '•' | '…'
+    or char is '、' | '。' | '，' | '：' | '；' | '！' | '？' | '・' | '｜' | '\u{ff0f}' | '،' | '؛'
+      | '؟' | '।'
+    or is_dash(char)
+}
+
+fn is_dash(char: Char) -> Bool { unicode.category(char) is :dash_punctuation }
+
+type Kind = word | space | mark
+
+// One character as a person sees it, such as a letter with its accents. `char` is its first part.
+type Cell { start: Size, char: Char, kind: Kind }
+
+// Returns the words of a label, in order.
+pub fn find(text: Str, cuts_at_hyphens: Bool) -> List<Word> {
+  var cells = cells_of(text)
+  attach_marks(edit cells, cuts_at_hyphens)
+
+  var words = List<Word>()
+  for at, cell in cells {
+    if cell.kind is not :word { continue }
+    end = cells.get(at + 1)?.start else text.size
+    if edit words.last() is some(word) and word.end == cell.start {
+      word.end = end
+    } else {
+      words.push(Word { start: cell.start, end })
+    }
+  }
+
+  words
+}
+
+fn cells_of(text: Str) -> List<Cell> {
+  var cells = List<Cell>(), start = 0
+  for grapheme in unicode.graphemes(text) {
+    char = grapheme.chars.first() else panic("a grapheme is never empty")
+
+    // An invisible character, such as a soft hyphen, goes with whatever is before it. That way it
+    // neither splits a word nor passes for one.
+    if not grapheme.chars.all(unicode.is_default_ignorable) {
+      cells.push(Cell { start, char, kind: kind_of(char) })
+    }
+
+    start += grapheme.size
+  }
+
+  cells
+}
+
+fn kind_of(char: Char) -> Kind {
+  if char.is_space() or unicode.category(char) is :control { return :space }
+  if is_mark(char) { :mark } else { :word }
+}
+
+// Gives the words the marks that belong to them, like the point in "3.14" or the sign in "-5".
+fn attach_marks(edit cells: [Cell], cuts_at_hyphens: Bool) {
+  var from = 0
+  while from < cells.size {
+    size = cells[from..].find_where(cell => cell.kind is :word) else (cells.size - from)
+    to = from + size
+    if size > 0 {
+      run = Run { before: cells[..from], cells: cells[from..to], after: cells[to..] }
+      (start, end) = run.separator(cuts_at_hyphens)
+      for edit cell in cells[from..from + start] { cell.kind = :word }
+      for edit cell in cells[from + end..to] { cell.kind = :word }
+    }
+
+    from = to + 1
+  }
+}
+
+// An unbroken run of spaces and marks, with the rest of its label on either side.
+type Run { before: [Cell], cells: [Cell], after: [Cell] }
+
+// Returns where the part of the run that really separates words starts and ends.
+fn Run.separator(self, cuts_at_hyphens: Bool) -> (Int, Int) {
+  if @is_inside_number() or @is_inside_word(cuts_at_hyphens) { return (0, 0) }
+  end = @cells.size - @marks_of_next_word()
+  (@marks_of_previous_word(end), end)
+}
+
+fn Run.is_inside_number(self) -> Bool {
+  left = @before.last() else return false
+
+  // As in "p<-.05". After a letter, as in "Fig.5", one mark is needed as the separator.
+  if @sign_size() == @cells.size and not unicode.is_letter(left.char) { return true }
+
+  [only] = @cells else return false
+  if not has_digit(@after, 0) { return false }
+  if is_dash(only.char) and left.char is 'e' | 'E' { return has_digit(@before, @before.size - 2) }
+  if only.char == '_' or unicode.category(only.char) is :space_separator {
+    return @is_between_thousands()
+  }
+
+  unicode.is_digit(left.char) and only.char is ',' | ':' | '/' | '，' | '：' | '\u{ff0f}' | '·'
+}
+
+// Whether the digits around the run are grouped as in "12 500".
+fn Run.is_between_thousands(self) -> Bool {
+  var size = 0
+  while size <= 3 and has_digit(@before, @before.size - size - 1) { size += 1 }
+  1 <= size <= 3
+    and not has_letter(@before, @before.size - size - 1)
+    and [0, 1, 2].all(at => has_digit(@after, at))
+    and not has_digit(@after, 3)
+}
+
+fn Run.is_inside_word(self, cuts_at_hyphens: Bool) -> Bool {
+  [only] = @cells else return false
+  if @before.is_empty() or @after.is_empty() { return false }
+  last = @before.size - 1
+  is_between_letters = has_letter(@before, last) and has_letter(@after, 0)
+
+  match only.char {
+    '-' | '\u{2010}' | '\u{2011}' | '\u{5be}' => not cuts_at_hyphens
+    '·' => is_between_letters  // As in the Catalan "col·lecció".
+    '.' => is_between_letters and not has_letter(@before, last - 1) and not has_letter(@after, 1)
+    else => false
+  }
+}
+
+// Counts the marks at the run's end that begin the next word, as in "x=-5" or "about .NET".
+fn Run.marks_of_next_word(self) -> Int {
+  if @after.is_empty() { return 0 }
+  if @cells.find_last_where(cell => cell.kind is :space) is some(at) { return @cells.size - at - 1 }
+  if @before.is_empty() { @cells.size } else { min(@sign_size(), @cells.size - 1) }
+}
+
+// Counts the marks at the run's start that end the previous word, out of those before `end`. This
+// is what gives "Wham! - YouTube" the same separator as "Queen - YouTube".
+fn Run.marks_of_previous_word(self, end: Int) -> Int {
+  left = @before.last() else return 0
+  space = @cells[..end].find_where(cell => cell.kind is :space)
+  marks = @cells[..space else end]
+  if marks.is_empty() { return 0 }
+  if left.char is '<' | '>' and marks[0].char == '=' { return 1 }
+
+  // A label's closing question mark can go in a heading, but a period may be an abbreviation's.
+  if space is none {
+    is_closing_period = @after.is_empty() and marks.all(cell => cell.char is '.' | '…')
+    return if is_closing_period { marks.size } else { 0 }
+  }
+
+  ends_sentence = marks.all(cell => cell.char is '.' | '…' | '!' | '?')
+  has_other_marks = @cells[marks.size..end].any(cell => cell.kind is :mark)
+  if ends_sentence or has_other_marks { marks.size } else { 0 }
+}
+
+// Counts the marks at the run's end that could be the minus sign and decimal point of a number.
+fn Run.sign_size(self) -> Int {
+  first = @after.first() else return 0
+  if not unicode.is_digit(first.char) and unicode.category(first.char) is not :currency_symbol {
+    return 0
+  }
+
+  var size = 0
+  if @cells.last()?.char == '.' { size += 1 }
+  if @cells.get(@cells.size - size - 1) is some(cell) and is_dash(cell.char) { size += 1 }
+  size
+}
+
+fn has_digit(cells: [Cell], at: Int) -> Bool {
+  cells.get(at) is some(cell) and unicode.is_digit(cell.char)
+}
+
+fn has_letter(cells: [Cell], at: Int) -> Bool {
+  cells.get(at) is some(cell) and unicode.is_letter(cell.char)
+}

@@ -1,0 +1,99 @@
+fn words_of(text: Str, cuts_at_hyphens: Bool = false) -> List<Text> {
+  find(text, cuts_at_hyphens).map(word => "{text[word.start..word.end]}")
+}
+
+test "spaces and separators divide words" {
+  expect words_of("  Sales: north, by month ") == ["Sales", "north", "by", "month"]
+  expect words_of("Q1_2|cpu.user/host=a") == ["Q1", "2", "cpu", "user", "host", "a"]
+  expect words_of("Inbox — Mail · Work") == ["Inbox", "Mail", "Work"]
+  expect words_of("売上：東京、大阪") == ["売上", "東京", "大阪"]
+  expect words_of(each("", " ", " - ", "...", "\u{200b}", "\t\u{200e}\n")).is_empty()
+}
+
+test "a word keeps its own punctuation, accents and invisible characters" {
+  word = each(
+    "don't",
+    "l’été",
+    "e-mail",
+    "COVID-19",
+    "U.S.A.",
+    "col·lecció",
+    "C++",
+    "AT&T",
+    ".NET",
+    ">=",
+    "cafe\u{301}",
+    "hy\u{ad}phen",
+    "👨‍👩‍👧",
+    "नमस्ते",
+    "Wham!",
+  )
+
+  expect words_of("say {word} now") == ["say", word, "now"]
+}
+
+test "a number is one word, even where hyphens separate" {
+  number = each(
+    "3.14",
+    "1,000,000",
+    "1 000 000",
+    "1\u{202f}500,25",
+    "1_000",
+    "-5",
+    "–5",
+    "-.5",
+    ".5",
+    "-$5",
+    "$-5",
+    "$.50",
+    "+5",
+    "50%",
+    "1e-5",
+    "12:30",
+    "1/2",
+    "2027-01-08",
+    "10–20",
+    "1.2.3",
+    "٣.١٤",
+  )
+
+  cuts_at_hyphens = each(false, true)
+  expect words_of(number, cuts_at_hyphens) == [number]
+  expect words_of("at {number} now", cuts_at_hyphens) == ["at", number, "now"]
+  expect words_of("x={number};y", cuts_at_hyphens) == ["x", number, "y"]
+}
+
+test "a comparison doesn't lose its number's sign or point" {
+  expect words_of("p<.05 r<-.3", each(false, true)) == ["p<.05", "r<-.3"]
+}
+
+test "numbers that are only neighbors are separate words" {
+  expect words_of("2020 100, 7 12; Q1 100 or 1 2000").size == 9
+  expect words_of("Fig.5") == ["Fig", "5"]
+}
+
+test "hyphens separate words if the caller asks" {
+  expect words_of("prod-eu-1", cuts_at_hyphens: true) == ["prod", "eu", "1"]
+}
+
+test "marks before a separator stay with their word" {
+  expect words_of("Why? - Site") == ["Why?", "Site"]
+  expect words_of("Index of /pub/ - Site") == ["Index", "of", "/pub/", "Site"]
+  expect words_of("Change: -5") == ["Change", "-5"]
+}
+
+test "a label's closing question mark is a separator, and its period isn't" {
+  expect words_of("Like it?") == ["Like", "it"]
+  expect words_of("Acme Inc.") == ["Acme", "Inc."]
+}
+
+test "words are in order, and between them hold every letter and digit" (text: Text, cuts: Bool) {
+  var from = 0
+  for word in find(text, cuts) {
+    expect from <= word.start < word.end
+    expect not text[from..word.start].bytes.any(byte => byte.is_letter() or byte.is_digit())
+    from = word.end
+  }
+
+  expect not text[from..].bytes.any(byte => byte.is_letter() or byte.is_digit())
+}
