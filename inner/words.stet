@@ -1,7 +1,8 @@
-// Finds a label's words, which are the parts that no cut may split. A number counts as a word.
-// Whatever lies between two words is a separator.
+// Finds a label's words, which are the parts that no cut may split. A number counts as a word,
+// and so does a bracketed phrase. Whatever lies between two words is a separator.
 
 import unicode
+import ./brackets
 
 // Where a word is in its label, in bytes.
 pub data Word { start: Size, end: Size }
@@ -20,18 +21,19 @@ fn is_dash(char: Char) -> Bool { unicode.category(char) is :dash_punctuation }
 type Kind = word | space | mark
 
 // One character as a person sees it, such as a letter with its accents. `char` is its first part.
-type Cell { start: Size, char: Char, kind: Kind }
+type Cell { start: Size, char: Char, kind: Kind, begins_word: Bool = false }
 
 // Returns the words of a label, in order.
 pub fn find(text: Str, cuts_at_hyphens: Bool) -> List<Word> {
   var cells = cells_of(text)
+  mark_phrases(edit cells)
   attach_marks(edit cells, cuts_at_hyphens)
 
   var words = List<Word>()
   for at, cell in cells {
     if cell.kind is not :word { continue }
     end = cells.get(at + 1)?.start else text.size
-    if edit words.last() is some(word) and word.end == cell.start {
+    if edit words.last() is some(word) and word.end == cell.start and not cell.begins_word {
       word.end = end
     } else {
       words.push(Word { start: cell.start, end })
@@ -61,6 +63,28 @@ fn cells_of(text: Str) -> List<Cell> {
 fn kind_of(char: Char) -> Kind {
   if char.is_space() or unicode.category(char) is :control { return :space }
   if is_mark(char) { :mark } else { :word }
+}
+
+// Makes each bracketed phrase a word, or part of the word that it touches.
+fn mark_phrases(edit cells: [Cell]) {
+  for pair in brackets.find(cells.map(cell => cell.char)) {
+    next = pair.close + 1
+    for edit cell in cells[pair.open..next] { cell.kind = :word }
+
+    // The phrases in "student(s)", "List<T>" and "[T]he" are parts of words. Those in "Q1[food]"
+    // and "【公式】予告" aren't.
+    opener = cells[pair.open].char
+    if opener is '(' | '<' or (opener is '[' | '{' and has_letter(cells, next)) { continue }
+    if cells.get(pair.open - 1) is some(cell) and ends_word(cell.char) {
+      cells[pair.open].begins_word = true
+    }
+
+    if has_letter(cells, next) { cells[next].begins_word = true }
+  }
+}
+
+fn ends_word(char: Char) -> Bool {
+  unicode.is_letter(char) or unicode.is_digit(char) or brackets.is_closer(char)
 }
 
 // Gives the words the marks that belong to them, like the point in "3.14" or the sign in "-5".

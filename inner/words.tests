@@ -87,6 +87,22 @@ test "a label's closing question mark is a separator, and its period isn't" {
   expect words_of("Acme Inc.") == ["Acme", "Inc."]
 }
 
+test "a bracketed phrase is one word" {
+  expect words_of("Sales (net, in USD) by [a - b]") == ["Sales", "(net, in USD)", "by", "[a - b]"]
+  expect words_of("Sad :( song") == ["Sad", ":(", "song"]
+}
+
+test "a phrase may be part of the word that it touches" {
+  word = each("student(s)", "colo(u)r", "List<a, b>", "[T]he", "1.23(4)", "-(5)", `"[a b]"`)
+  expect words_of("the {word} here") == ["the", word, "here"]
+}
+
+test "a phrase that qualifies a word can be cut from it" {
+  expect words_of(`requests{code="200"}`) == ["requests", `{code="200"}`]
+  expect words_of("Q1[food][2]") == ["Q1", "[food]", "[2]"]
+  expect words_of("【公式】予告（短）") == ["【公式】", "予告", "（短）"]
+}
+
 test "words are in order, and between them hold every letter and digit" (text: Text, cuts: Bool) {
   var from = 0
   for word in find(text, cuts) {

@@ -1,0 +1,67 @@
+// Finds the bracketed phrases in a label.
+
+import unicode
+
+// The positions of a phrase's two brackets.
+pub data Pair { open: Size, close: Size }
+
+// Returns the outermost phrases, in order. A bracket with no partner makes no phrase.
+//
+// Brackets are paired twice: with their own kind, and with any kind, as in the interval "[0, 10)".
+// What either way encloses is kept whole, since a wrong guess then only costs some trimming.
+pub fn find(chars: [Char]) -> List<Pair> {
+  var pairs = pairs_of_one_kind(chars) + pairs_of_any_kind(chars)
+  pairs.sort_by(pair => pair.open)
+
+  var outermost = List<Pair>()
+  for pair in pairs {
+    if edit outermost.last() is some(last) and pair.open < last.close {
+      last.close = max(last.close, pair.close)
+    } else {
+      outermost.push(pair)
+    }
+  }
+
+  outermost
+}
+
+fn pairs_of_one_kind(chars: [Char]) -> List<Pair> {
+  var pairs = List<Pair>(), unclosed = Map<Char, List<Size>>()
+  for at, char in chars {
+    // An angle bracket touches what it encloses, unlike the signs in "a < b" and "Home > News".
+    if is_opener(char) or (char == '<' and is_visible(chars.get(at + 1))) {
+      unclosed.get_or_insert(char, []).push(at)
+    } else if is_closer(char) or (char == '>' and is_visible(chars.get(at - 1))) {
+      edit openers = unclosed.get(opener_of(char)) else continue
+      if openers.pop() is some(open) { pairs.push(Pair { open, close: at }) }
+    }
+  }
+
+  pairs
+}
+
+fn pairs_of_any_kind(chars: [Char]) -> List<Pair> {
+  var pairs = List<Pair>(), unclosed = List<Size>()
+  for at, char in chars {
+    if is_opener(char) { unclosed.push(at) }
+    if is_closer(char) and unclosed.pop() is some(open) { pairs.push(Pair { open, close: at }) }
+  }
+
+  pairs
+}
+
+fn is_opener(char: Char) -> Bool { unicode.category(char) is :open_punctuation }
+
+pub fn is_closer(char: Char) -> Bool { unicode.category(char) is :close_punctuation }
+
+fn is_visible(char: Char?) -> Bool { char is some(found) and not found.is_space() }
+
+// Unicode puts an opener one or two places before its closer.
+fn opener_of(closer: Char) -> Char {
+  previous = char_before(closer)
+  if is_opener(previous) { previous } else { char_before(previous) }
+}
+
+fn char_before(char: Char) -> Char {
+  Char.of(u32(Int(char) - 1)) else panic("no closer is just after the surrogates")
+}
