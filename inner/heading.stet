@@ -1,0 +1,66 @@
+// Takes shared wording out of a label, and puts it back.
+
+import ./wording { Wording }
+
+// Stands in a short label where a middle was taken out.
+pub const gap = " … "
+
+// The wording that a group's labels share. Each of them begins with `start`, has the `middles` in
+// this order, and finishes with `end`. The separators next to a cut belong to the heading.
+pub data Heading { start: Text = "", middles: List<Text> = [], end: Text = "" }
+
+// Shows "…" wherever the labels differ, as in "Sales in … for region …".
+pub Heading is Shown {
+  fn text(self) -> Text {
+    var text = copy @start
+    for part in @middles + [@end] {
+      // Under another heading, a part may border on one of that heading's gaps. One "…" then shows
+      // both the gap and the words beside it.
+      if not text.ends_with(gap) { text.add("…") } else { text.truncate(text.size - 1) }
+      text.add(if part.starts_with(gap) { part[gap.size - 1..] } else { part })
+    }
+
+    text
+  }
+}
+
+// Returns what's left of a label without this heading's wording. Returns none if the label doesn't
+// have that wording, or if taking it out would split a word or leave none.
+pub fn Heading.shorten(self, label: Wording) -> Wording? {
+  if not label.text.starts_with(@start) or not label.text.ends_with(@end) { return none }
+  var from = @start.size
+  to = label.text.size - @end.size
+  if from >= to { return none }
+  if not @start.is_empty() and not label.word_starts_at(from) { return none }
+  if not @end.is_empty() and not label.word_ends_at(to) { return none }
+
+  var short = Wording { text: "", words: [] }
+  for middle in @middles {
+    at = try label.find_between_words(middle, from, to)
+    if not can_precede_gap(label.text[from..at]) { return none }
+    short.add_part(label, from, at)
+    short.text.add(gap)
+    from = at + middle.size
+  }
+
+  short.add_part(label, from, to)
+  short
+}
+
+// A middle goes back in the next gap, so the text before it can't have anything that looks like
+// one.
+pub fn can_precede_gap(part: Str) -> Bool { (part + gap).bytes.find_bytes(gap) == part.size }
+
+// Undoes `shorten`. Returns none if the short label has too few gaps to have come from this
+// heading.
+pub fn Heading.restore(self, short: Str) -> Text? {
+  var label = copy @start, rest = short
+  for middle in @middles {
+    at = try rest.bytes.find_bytes(gap)
+    label.add(rest[..at])
+    label.add(middle)
+    rest = rest[at + gap.size..]
+  }
+
+  label + rest + @end
+}
