@@ -26,7 +26,7 @@ pub Heading is Shown {
 
 // Returns what's left of a label without this heading's wording. Returns none if the label doesn't
 // have that wording, or if taking it out would split a word or leave none.
-pub fn Heading.shorten(self, label: Wording) -> Wording? {
+internal fn Heading.shorten(self, label: Wording) -> Wording? {
   if not label.text.starts_with(@start) or not label.text.ends_with(@end) { return none }
   var from = @start.size
   to = label.text.size - @end.size
@@ -53,7 +53,7 @@ pub fn can_precede_gap(part: Str) -> Bool { (part + gap).bytes.find_bytes(gap) =
 
 // Undoes `shorten`. Returns none if the short label has too few gaps to have come from this
 // heading.
-pub fn Heading.restore(self, short: Str) -> Text? {
+internal fn Heading.restore(self, short: Str) -> Text? {
   var label = copy @start, rest = short
   for middle in @middles {
     at = try rest.bytes.find_bytes(gap)
