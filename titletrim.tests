@@ -61,3 +61,31 @@ test "the rule trims a later label if it fits, and otherwise leaves it whole" {
   label = each("Wikipedia", " - Wikipedia", "Cats - Wikipedians", "Cats", "")
   expect saved.apply(label) == Label { headings: [], short: label }
 }
+
+test "shared middles are lifted" {
+  labels: List<Text> = ["Sales in 2020 for region North", "Sales in 2021 for region Far South"]
+  expect trimmed(labels)
+    == ["Sales in … for region … ▸ 2020 … North", "Sales in … for region … ▸ 2021 … Far South"]
+
+  expect trimmed(labels, Options { lifts_middles: false })
+    == ["Sales in … ▸ 2020 for region North", "Sales in … ▸ 2021 for region Far South"]
+
+  expect trimmed(["A versus B versus C measured in kg", "D versus E versus F measured in g"]) == [
+    "… versus … versus … measured in … ▸ A … B … C … kg",
+    "… versus … versus … measured in … ▸ D … E … F … g",
+  ]
+}
+
+test "a middle that's barely longer than its gap stays" {
+  expect trimmed(["Rome and Oslo", "Lima and Bern"]) == ["Rome and Oslo", "Lima and Bern"]
+}
+
+test "of two middles in different orders, the longer is lifted" {
+  expect trimmed(["a before b long after c", "d long after e before f"])
+    == ["… long after … ▸ a before b … c", "… long after … ▸ d … e before f"]
+}
+
+test "a middle stays if a label's own ellipsis would be taken for its gap" {
+  expect trimmed(["Poll: a … b versus c", "Poll: a2 versus d"])
+    == ["Poll: … ▸ a … b versus c", "Poll: … ▸ a2 versus d"]
+}

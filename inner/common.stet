@@ -1,12 +1,19 @@
 // Finds the wording that every one of some labels has.
 
-import ./heading { Heading }
+import ./heading { Heading, can_precede_gap, middle_saving }
+import ./stretches
 import ./wording { Wording }
 
 // Returns a heading that fits all the labels, or none if they share no word that can be lifted.
-pub fn heading_for(labels: [Wording]) -> Heading? {
+pub fn heading_for(labels: [Wording], lifts_middles: Bool) -> Heading? {
   if labels.size < 2 { return none }
-  heading = shared_ends(labels)
+  var heading = shared_ends(labels)
+  if lifts_middles {
+    insides =
+      labels.map(label => label.part(heading.start.size, label.text.size - heading.end.size))
+    heading.middles = shared_middles(insides)
+  }
+
   short = heading.shorten(labels[0]) else panic("the labels' own wording fits them")
   if short.words.size < labels[0].words.size { heading } else { none }
 }
@@ -55,4 +62,32 @@ fn shared_end(labels: [Wording], start_size: Size) -> Text {
   }
 
   ""
+}
+
+// Takes the longest middle that's worth a gap, and then looks for more on each side of it.
+fn shared_middles(labels: [Wording]) -> List<Text> {
+  if labels.any(label => label.words.size < 3) { return [] }
+  var found = stretches.find(labels, min_labels: labels.size)
+  found.retain(stretch => stretch.place is :middle and middle_saving(stretch.text) > 0)
+  found.sort_by(stretch => -middle_saving(stretch.text))
+
+  for stretch in found {
+    (lefts, rights) = split_around(labels, stretch.text) else continue
+    return shared_middles(lefts) + [stretch.text] + shared_middles(rights)
+  }
+
+  []
+}
+
+// Returns each label's parts before and after a middle, or none if one of them can't give it up.
+fn split_around(labels: [Wording], middle: Str) -> (List<Wording>, List<Wording>)? {
+  var lefts = List<Wording>(), rights = List<Wording>()
+  for label in labels {
+    at = try label.find_between_words(middle, 0, label.text.size)
+    if not can_precede_gap(label.text[..at]) { return none }
+    lefts.push(label.part(0, at))
+    rights.push(label.part(at + middle.size, label.text.size))
+  }
+
+  (lefts, rights)
 }

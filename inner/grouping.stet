@@ -5,6 +5,9 @@ import ./rule { Branch, Rule }
 import ./wording { Wording }
 
 pub data Options {
+  // Whether to lift wording from the middle of a label, which leaves " … " in its place.
+  lifts_middles: Bool = true,
+
   // Whether a hyphen separates words, as in "prod-eu-web", or is inside one, as in "Non-smoker".
   cuts_at_hyphens: Bool = false,
 }
@@ -17,6 +20,7 @@ pub fn learn(texts: [Text], options: Options) -> Rule {
   var labels = distinct.map(text => Wording(text, options.cuts_at_hyphens))
   labels.retain(label => not label.words.is_empty())
 
-  heading = common.heading_for(labels) else return Rule([], options.cuts_at_hyphens)
+  heading =
+    common.heading_for(labels, options.lifts_middles) else return Rule([], options.cuts_at_hyphens)
   Rule([Branch { heading }], options.cuts_at_hyphens)
 }

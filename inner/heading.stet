@@ -1,9 +1,14 @@
 // Takes shared wording out of a label, and puts it back.
 
+import unicode
 import ./wording { Wording }
 
 // Stands in a short label where a middle was taken out.
 pub const gap = " … "
+
+// What a gap counts for against a middle's saving: its 3 columns, and 2 for being harder to read.
+// This is what leaves "2020 for North" alone.
+const gap_cost = 5
 
 // The wording that a group's labels share. Each of them begins with `start`, has the `middles` in
 // this order, and finishes with `end`. The separators next to a cut belong to the heading.
@@ -23,6 +28,9 @@ pub Heading is Shown {
     text
   }
 }
+
+// How many columns of text a label saves if this middle is lifted.
+pub fn middle_saving(middle: Str) -> Int { unicode.display_width(middle) - gap_cost }
 
 // Returns what's left of a label without this heading's wording. Returns none if the label doesn't
 // have that wording, or if taking it out would split a word or leave none.

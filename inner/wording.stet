@@ -42,3 +42,9 @@ pub fn Wording.add_part(edit self, source: Wording, from: Int, to: Int) {
 
   @text.add(source.text[from..to])
 }
+
+pub fn Wording.part(self, from: Int, to: Int) -> Wording {
+  var part = Wording { text: "", words: [] }
+  part.add_part(self, from, to)
+  part
+}
