@@ -89,3 +89,65 @@ test "a middle stays if a label's own ellipsis would be taken for its gap" {
   expect trimmed(["Poll: a … b versus c", "Poll: a2 versus d"])
     == ["Poll: … ▸ a … b versus c", "Poll: … ▸ a2 versus d"]
 }
+
+test "labels that share a stretch form a subgroup, and the others stay whole" {
+  expect trimmed([
+    "Cats - Wikipedia", "Jazz - YouTube", "Settings", "Dogs - Wikipedia", "Funk - YouTube",
+  ])
+    == [
+      "… - Wikipedia ▸ Cats",
+      "… - YouTube ▸ Jazz",
+      "Settings",
+      "… - Wikipedia ▸ Dogs",
+      "… - YouTube ▸ Funk",
+    ]
+}
+
+test "a subgroup can share just a middle" {
+  expect trimmed(["Tea compared directly with milk", "Rain compared directly with snow", "Other"])
+    == [
+      "… compared directly with … ▸ Tea … milk",
+      "… compared directly with … ▸ Rain … snow",
+      "Other",
+    ]
+}
+
+test "a subgroup has to save enough" {
+  labels: List<Text> = ["Sales a 2020", "Sales b 2020", "Other"]
+  expect trimmed(labels, Options { min_saving: 11 })
+    == ["Sales … 2020 ▸ a", "Sales … 2020 ▸ b", "Other"]
+
+  expect trimmed(labels, Options { min_saving: 12 }) == labels
+  expect trimmed(labels + ["Sales c 2020"], Options { min_saving: 22 })[0] == "Sales … 2020 ▸ a"
+  expect trimmed(labels + labels, Options { min_saving: 12 }) == labels + labels
+}
+
+test "a label that's just the shared stretch stays outside the subgroup" {
+  expect trimmed(["Satisfaction", "Satisfaction: food", "Satisfaction: room"])
+    == ["Satisfaction", "Satisfaction: … ▸ food", "Satisfaction: … ▸ room"]
+}
+
+test "a whole question beats the first word that it shares with another" {
+  stems = ["How often do you use ", "How happy are you with "]
+  labels = stems.flat_map(stem => ["a", "b", "c", "d", "e", "f"].map(item => "{stem}{item}?"))
+  result = trimmed(labels + ["Age"])
+  expect result[0] == "How often do you use …? ▸ a"
+  expect result[11] == "How happy are you with …? ▸ f"
+}
+
+test "subgroups nest as deeply as the caller allows" {
+  labels: List<Text> = [
+    "Poll: Your hotel stay - Breakfast: eggs",
+    "Poll: Your hotel stay - Breakfast: tea",
+    "Poll: Your hotel stay - Room",
+    "Poll: Your hotel stay - Pool",
+    "Poll: Age",
+  ]
+
+  expect trimmed(labels)[0] == "Poll: … ▸ Your hotel stay - … ▸ Breakfast: … ▸ eggs"
+  expect trimmed(labels, Options { subgroup_levels: 1 })[0]
+    == "Poll: … ▸ Your hotel stay - … ▸ Breakfast: eggs"
+
+  expect trimmed(labels, Options { subgroup_levels: 0 })[0]
+    == "Poll: … ▸ Your hotel stay - Breakfast: eggs"
+}

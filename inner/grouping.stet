@@ -1,10 +1,17 @@
 // Chooses the headings for a set of labels.
 
 import ./common
+import ./ranking { Ranking }
 import ./rule { Branch, Rule }
 import ./wording { Wording }
 
 pub data Options {
+  // How many columns of text a subgroup has to save, after its heading has been shown once.
+  min_saving: Size = 10,
+
+  // How deeply subgroups may nest. With 0 there are none, and only what all labels share is lifted.
+  subgroup_levels: Size = 2,
+
   // Whether to lift wording from the middle of a label, which leaves " … " in its place.
   lifts_middles: Bool = true,
 
@@ -20,7 +27,35 @@ pub fn learn(texts: [Text], options: Options) -> Rule {
   var labels = distinct.map(text => Wording(text, options.cuts_at_hyphens))
   labels.retain(label => not label.words.is_empty())
 
-  heading =
-    common.heading_for(labels, options.lifts_middles) else return Rule([], options.cuts_at_hyphens)
-  Rule([Branch { heading }], options.cuts_at_hyphens)
+  Rule(top_branches(labels, options), options.cuts_at_hyphens)
+}
+
+// What all the labels share is lifted however little it saves.
+fn top_branches(labels: [Wording], options: Options) -> List<Branch> {
+  heading = common.heading_for(labels, options.lifts_middles)
+    else return subgroups(labels, options.subgroup_levels, options)
+
+  shorts = labels.filter_map(label => heading.shorten(label))
+  [Branch { heading, branches: subgroups(shorts, options.subgroup_levels, options) }]
+}
+
+fn subgroups(labels: [Wording], levels: Size, options: Options) -> List<Branch> {
+  if levels == 0 { return [] }
+  var branches = List<Branch>(), ranking = Ranking(labels, options.lifts_middles)
+  while ranking.next() is some(members) {
+    heading = common.heading_for(members.map(at => labels[at]), options.lifts_middles) else continue
+    if (members.size - 1) * heading.saving() < options.min_saving { continue }
+
+    // The rule will give this heading every remaining label that it fits, suggested or not.
+    var shorts = List<Wording>()
+    for at, label in labels {
+      if ranking.is_taken[at] { continue }
+      shorts.push(heading.shorten(label) else continue)
+      ranking.take_label(at)
+    }
+
+    branches.push(Branch { heading, branches: subgroups(shorts, levels - 1, options) })
+  }
+
+  branches
 }

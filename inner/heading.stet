@@ -29,6 +29,13 @@ pub Heading is Shown {
   }
 }
 
+// How many columns of text this heading saves each of its labels.
+internal fn Heading.saving(self) -> Int {
+  unicode.display_width(@start)
+    + @middles.sum(middle => middle_saving(middle))
+    + unicode.display_width(@end)
+}
+
 // How many columns of text a label saves if this middle is lifted.
 pub fn middle_saving(middle: Str) -> Int { unicode.display_width(middle) - gap_cost }
 

@@ -1,6 +1,8 @@
 fn stretches_of(texts: [Text], min_labels: Size = 2) -> List<(Text, Text, List<Size>)> {
   found = find(texts.map(text => Wording(text)), min_labels)
-  found.map(stretch => (stretch.text, "{stretch.place}", stretch.labels)).sorted()
+  found
+    .map(stretch => (stretch.text, "{stretch.place}", stretch.uses.map(use => use.label)))
+    .sorted()
 }
 
 test "each stretch is as long as its labels allow" {
