@@ -151,3 +151,23 @@ test "subgroups nest as deeply as the caller allows" {
   expect trimmed(labels, Options { subgroup_levels: 0 })[0]
     == "Poll: … ▸ Your hotel stay - Breakfast: eggs"
 }
+
+test "a subgroup that saves more doesn't pull its labels out of a wider one" {
+  labels: List<Text> = [
+    "Quarterly planning notes for team Red - Google Docs",
+    "Quarterly planning notes for team Blue - Google Docs",
+    "Recipes - Google Docs",
+    "Settings",
+  ]
+
+  expect trimmed(labels) == [
+    "… - Google Docs ▸ Quarterly planning notes for team … ▸ Red",
+    "… - Google Docs ▸ Quarterly planning notes for team … ▸ Blue",
+    "… - Google Docs ▸ Recipes",
+    "Settings",
+  ]
+
+  // With no room to nest, the larger saving wins.
+  expect trimmed(labels, Options { subgroup_levels: 1 })[0]
+    == "Quarterly planning notes for team … - Google Docs ▸ Red"
+}

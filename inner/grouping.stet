@@ -41,7 +41,9 @@ fn top_branches(labels: [Wording], options: Options) -> List<Branch> {
 
 fn subgroups(labels: [Wording], levels: Size, options: Options) -> List<Branch> {
   if levels == 0 { return [] }
-  var branches = List<Branch>(), ranking = Ranking(labels, options.lifts_middles)
+  min_parent_saving: Size? = if levels > 1 { options.min_saving } else { none }
+  var ranking = Ranking(labels, options.lifts_middles, min_parent_saving)
+  var branches = List<Branch>()
   while ranking.next() is some(members) {
     heading = common.heading_for(members.map(at => labels[at]), options.lifts_middles) else continue
     if (members.size - 1) * heading.saving() < options.min_saving { continue }

@@ -8,6 +8,8 @@ import ./wording { Wording }
 pub type Ranking {
   stretches: List<Stretch>,
   queue: Heap<Entry>,
+  // For each label, those of its stretches that may be put ahead of a better one, to be its parent.
+  parents: List<List<Size>>,
   // Whether each label is in a subgroup yet.
   pub readonly is_taken: List<Bool>,
 }
@@ -15,16 +17,23 @@ pub type Ranking {
 // A stretch in the queue. Its score falls as its labels are taken, so `score` may be too high.
 type Entry { stretch: Size, score: Int }
 
-pub fn Ranking.new(labels: [Wording], lifts_middles: Bool) -> Ranking {
+// A beginning or an ending that saves each label `min_parent_saving` goes ahead of any stretch that
+// only some of its labels have, which can then be a subgroup of it. With none, nothing goes ahead.
+pub fn Ranking.new(labels: [Wording], lifts_middles: Bool, min_parent_saving: Size?) -> Ranking {
   var found = stretches.find(labels, min_labels: 2)
   found.retain(stretch => stretch.place is not :middle or (lifts_middles and saving(stretch) > 0))
 
-  var queue = Heap<Entry>()
+  var queue = Heap<Entry>(), parents = List.filled(labels.size, List<Size>())
   for at, stretch in found {
     queue.push(Entry { stretch: at, score: score(stretch) }, is_better)
+    if stretch.place is not :middle
+        and min_parent_saving is some(least)
+        and saving(stretch) >= least {
+      for use in stretch.uses { parents[use.label].push(at) }
+    }
   }
 
-  Ranking { stretches: found, queue, is_taken: List.filled(labels.size, false) }
+  Ranking { stretches: found, queue, parents, is_taken: List.filled(labels.size, false) }
 }
 
 pub fn Ranking.take_label(edit self, label: Size) { @is_taken[label] = true }
@@ -34,11 +43,33 @@ pub fn Ranking.next(edit self) -> List<Size>? {
   while @queue.pop(is_better) is some(entry) {
     current = @rescore(entry.stretch)
     if current <= 0 { continue }
-    if current == entry.score { return @use_up(entry.stretch) }
+
+    // The entry stays in the queue, in case its parent is suggested and turned down.
     @queue.push(Entry { ..entry, score: current }, is_better)
+    if current == entry.score { return @use_up(@widest_parent(entry.stretch)) }
   }
 
   none
+}
+
+// Returns the parent with the most labels, of those that have all of this stretch's. If there's
+// none with more, returns the stretch itself.
+fn Ranking.widest_parent(edit self, child: Size) -> Size {
+  members = @stretches[child].uses.map(use => use.label)
+  var widest = child
+  for at in copy @parents[members[0]] {
+    if members.all(label => has_label(@stretches[at], label))
+        and @rescore(at) > 0
+        and @stretches[at].uses.size > @stretches[widest].uses.size {
+      widest = at
+    }
+  }
+
+  widest
+}
+
+fn has_label(stretch: Stretch, label: Size) -> Bool {
+  stretch.uses.get(stretch.uses.partition_point(use => use.label < label))?.label == label
 }
 
 // Forgets a stretch's labels that have been taken, and returns its score without them.
