@@ -1,0 +1,223 @@
+// Tries the package's promises on generated labels, using only what a caller can see.
+
+import titletrim { Heading, Label, Options, trim }
+import unicode
+
+// Labels are made from these, so the test knows where a cut may fall without asking the package.
+// They resemble each other, to tempt it into cutting inside one.
+const atoms: List<Text> = [
+  "Report",
+  "Reports",
+  "satisfaction",
+  "dissatisfaction",
+  "don't",
+  "don’t",
+  "e-mail",
+  "e-book",
+  "été",
+  "cafe\u{301}",
+  "cafe",
+  "東京",
+  "👍🏽",
+  "👍",
+  "3.14",
+  "3.15",
+  "-3.14",
+  "1,000",
+  "1,001",
+  "12:30",
+  "12 500",
+  "(net sales)",
+  "(net costs)",
+  "(a [b] c)",
+  "[0, 10)",
+  "【a b】",
+  "<a b>",
+  "(a … b)",
+]
+
+const separators: List<Text> = [" ", " ", " ", " - ", ": ", ", ", " | ", "  ", " … ", "\u{a0}— "]
+
+type Piece { atom: u8, separator: u8 }
+
+// Each label is a few of the same few phrases, so that labels often share long stretches.
+type Sample {
+  phrases: [Phrase; 5],
+  labels: List<Recipe>,
+  min_saving: Small,
+  subgroup_levels: Small,
+  lifts_middles: Bool,
+}
+
+type Phrase = List<Piece> where 1 <= it.size <= 3
+type Recipe = List<u8> where it.size <= 6
+type Small = Int where 0 <= it <= 12
+
+// A label, and the offsets at which its atoms start and end.
+type Made { text: Text = "", starts: List<Int> = [], ends: List<Int> = [] }
+
+fn Sample.make(self, recipe: [u8]) -> Made {
+  var made = Made {}
+  for piece in recipe.flat_map(pick => @phrases[Int(pick) % 5]) {
+    if not made.text.is_empty() {
+      made.text.add(separators[Int(piece.separator) % separators.size])
+    }
+
+    made.starts.push(made.text.size)
+    made.text.add(atoms[Int(piece.atom) % atoms.size])
+    made.ends.push(made.text.size)
+  }
+
+  made
+}
+
+fn Sample.texts(self) -> List<Text> { @labels.map(recipe => @make(recipe).text) }
+
+fn Sample.options(self) -> Options {
+  Options {
+    min_saving: @min_saving,
+    subgroup_levels: @subgroup_levels,
+    lifts_middles: @lifts_middles,
+  }
+}
+
+// A byte of text, and whether it's the first or the last of an atom.
+type Marked { byte: u8, is_start: Bool = false, is_end: Bool = false }
+
+// Takes a heading out of a label as README.md describes it, and expects each cut to be at the edge
+// of an atom. `short` is what the package says is left.
+fn cut(label: [Marked], heading: Heading, short: Str) -> List<Marked> {
+  expect label.map(marked => marked.byte) == copy restored(heading, short).bytes
+  var left = List<Marked>(), at = heading.start.size, rest = short
+  for index in 0..=heading.middles.size {
+    is_last = index == heading.middles.size
+    size = if is_last { rest.size } else { rest.cut_text(" … ").0.size }
+    expect size > 0 and label[at].is_start and label[at + size - 1].is_end
+    left.extend(label[at..at + size])
+    if is_last { break }
+    for byte in " … ".bytes { left.push(Marked { byte }) }
+    at += size + heading.middles[index].size
+    rest = rest[size + " … ".size..]
+  }
+
+  left
+}
+
+fn restored(heading: Heading, short: Str) -> Text {
+  var text = copy heading.start
+  for at, part in short.split_text(" … ") {
+    if at > 0 { text.add(heading.middles.get(at - 1) else " … ") }
+    text.add(part)
+  }
+
+  text + heading.end
+}
+
+fn expect_promises(made: Made, label: Label) {
+  expect label.rebuild() == made.text
+
+  // What's left under each heading, from the outermost in.
+  var shorts: List<Text> = [label.short]
+  for heading in reverse label.headings { shorts.insert(0, restored(heading, shorts[0])) }
+  expect shorts[0] == made.text
+
+  var marked = List.filled_by(made.text.size, at => Marked {
+    byte: made.text[at],
+    is_start: made.starts.has(at),
+    is_end: made.ends.has(at + 1),
+  })
+
+  for at, heading in label.headings { marked = cut(marked, heading, shorts[at + 1]) }
+}
+
+test "labels can be rebuilt, keep a word and are only cut between words" (sample: Sample) {
+  result = trim(sample.texts(), sample.options())
+  expect result.labels.size == sample.labels.size
+  for at, recipe in sample.labels { expect_promises(sample.make(recipe), result.labels[at]) }
+}
+
+test "later labels get the same promises, and stay different" (
+  sample: Sample,
+  later: List<Recipe>,
+) {
+  first = trim(sample.texts(), sample.options())
+  expect sample.texts().map(text => first.rule.apply(text)) == first.labels
+
+  all = (sample.labels + later).map(recipe => sample.make(recipe))
+  labels = all.map(made => first.rule.apply(made.text))
+  for at, made in all {
+    expect_promises(made, labels[at])
+    for other in 0..at {
+      expect (labels[other] == labels[at]) == (all[other].text == made.text)
+    }
+  }
+}
+
+test "the labels' order and repeats make no difference" (sample: Sample) {
+  texts = sample.texts()
+  again = trim(texts.reversed() + texts.first_items(2), sample.options())
+  expect again.labels[..texts.size].reversed() == trim(texts, sample.options()).labels
+}
+
+test "every heading has two different labels, and a subgroup's saves enough" (sample: Sample) {
+  texts = Set.of(sample.texts().filter(text => not text.is_empty())).keys()
+  labels = trim(texts, sample.options()).labels
+  for label in labels {
+    expect label.headings.size <= sample.subgroup_levels + 1
+    for depth, heading in label.headings {
+      size = labels.count(other => other.headings.starts_with(label.headings[..depth + 1]))
+      expect size >= 2
+      expect sample.lifts_middles or heading.middles.is_empty()
+      if depth == 0 and size == labels.size { continue }
+      expect (size - 1) * columns_saved(heading) >= sample.min_saving
+    }
+  }
+}
+
+fn columns_saved(heading: Heading) -> Int {
+  unicode.display_width(heading.start + heading.middles.join("") + heading.end)
+    - 5 * heading.middles.size
+}
+
+// Here the pieces run together in any way, to try odd punctuation and unpaired brackets.
+const scraps: List<Text> = [
+  "a",
+  "longer",
+  "1",
+  "000",
+  " ",
+  " ",
+  " … ",
+  "…",
+  "-",
+  ".",
+  ",",
+  "_",
+  "?",
+  "(",
+  ")",
+  "[",
+  "]",
+  "<",
+  ">",
+  "【",
+  "】",
+  "\u{301}",
+  "\u{200b}",
+  "\n",
+  "$",
+  "東",
+]
+
+test "any text at all can be trimmed" (sample: Sample, extra: List<Text>, cuts_at_hyphens: Bool) {
+  texts = extra + sample.labels.map(recipe => {
+    pieces = recipe.flat_map(pick => sample.phrases[Int(pick) % 5])
+    picks = pieces.flat_map(piece => [piece.atom, piece.separator])
+    picks.map(pick => scraps[Int(pick) % scraps.size]).join("")
+  })
+
+  for at, label in trim(texts, Options { ..sample.options(), cuts_at_hyphens }).labels {
+    expect label.rebuild() == texts[at]
+    expect label.headings.is_empty() or not unicode.trim(label.short).is_empty()
+  }
+}
