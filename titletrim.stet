@@ -19,3 +19,42 @@ pub fn trim(labels: [Text], options: Options = Options {}) -> Trimmed {
   learned = grouping.learn(labels, options)
   Trimmed { labels: labels.map(label => learned.apply(label)), rule: learned }
 }
+
+// Trims a label that arrived later, and adds it to the end. The others don't change.
+pub fn Trimmed.add(edit self, label: Str) { @labels.push(@rule.apply(label)) }
+
+// The labels that have exactly these headings, as positions in `Trimmed.labels`.
+pub data Group { headings: List<Heading>, positions: List<Size> }
+
+// Returns the groups in the order of an outline: each is followed by its subgroups, and siblings
+// are in the order of their first labels. The first group is that of the labels with no heading, if
+// there are any. A group whose labels are all in subgroups has no positions.
+pub fn Trimmed.groups(self) -> List<Group> {
+  // A group's number is like a section's: [2, 5] is the group that was seen 5th, inside the 2nd.
+  var seen = Map<List<Heading>, Size>(), numbered = Map<List<Size>, Group>()
+  for at, label in @labels {
+    var number = List<Size>()
+    for depth in 1..=label.headings.size {
+      headings = copy label.headings[..depth]
+      count = seen.size
+      number.push(seen.get_or_insert(headings, count))
+      _ = numbered.get_or_insert(number, Group { headings, positions: [] })
+    }
+
+    numbered.get_or_insert(number, Group { headings: [], positions: [] }).positions.push(at)
+  }
+
+  numbered.entry_list().sorted_by(entry => entry.key).map(entry => entry.value)
+}
+
+// Shows each heading and short label on a line, indented under its headings.
+pub fn Trimmed.outline(self) -> Text {
+  var text = ""
+  for group in @groups() {
+    depth = group.headings.size
+    if group.headings.last() is some(last) { text.add("{"  ".repeat(depth - 1)}{last}\n") }
+    for at in group.positions { text.add("{"  ".repeat(depth)}{@labels[at].short}\n") }
+  }
+
+  text
+}

@@ -171,3 +171,44 @@ test "a subgroup that saves more doesn't pull its labels out of a wider one" {
   expect trimmed(labels, Options { subgroup_levels: 1 })[0]
     == "Quarterly planning notes for team … - Google Docs ▸ Red"
 }
+
+const tabs: List<Text> = [
+  "Reading list for March - Google Docs",
+  "Otters - Wikipedia",
+  "Recipes - Google Docs",
+  "Settings",
+  "Herons - Wikipedia",
+  "Reading list for April - Google Docs",
+]
+
+test "groups come in the order of an outline" {
+  result = trim(tabs)
+  expect result.groups().map(group => (group.headings.size, group.positions))
+    == [(0, [3]), (1, [2]), (2, [0, 5]), (1, [1, 4])]
+
+  expect result.outline().lines() == [
+    "Settings",
+    "… - Google Docs",
+    "  Recipes",
+    "  Reading list for …",
+    "    March",
+    "    April",
+    "… - Wikipedia",
+    "  Otters",
+    "  Herons",
+  ]
+
+  expect trim([]).groups().is_empty()
+}
+
+test "a heading whose labels are all in subgroups still has a group" {
+  result = trim(["Q1 Breakfast: a", "Q1 Breakfast: b", "Q1 Reception: a", "Q1 Reception: b"])
+  expect result.outline() == "Q1 …\n  Breakfast: …\n    a\n    b\n  Reception: …\n    a\n    b\n"
+}
+
+test "an added label joins its group, and the others stay as they were" {
+  var result = trim(tabs)
+  result.add("Reading list for May - Google Docs")
+  expect result.labels[..6] == trim(tabs).labels
+  expect result.labels[6].short == "May" and result.groups()[2].positions == [0, 5, 6]
+}

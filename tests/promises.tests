@@ -221,3 +221,18 @@ test "any text at all can be trimmed" (sample: Sample, extra: List<Text>, cuts_a
     expect label.headings.is_empty() or not unicode.trim(label.short).is_empty()
   }
 }
+
+test "each label is in one group, which comes after its parent" (sample: Sample) {
+  result = trim(sample.texts(), sample.options())
+  groups = result.groups()
+  expect groups.flat_map(group => group.positions).sorted()
+    == List.filled_by(sample.labels.size, at => at)
+
+  for at, group in groups {
+    expect group.positions.all(position => result.labels[position].headings == group.headings)
+    expect groups.count(other => other.headings == group.headings) == 1
+    if group.headings.size > 1 {
+      expect groups[at - 1].headings.starts_with(group.headings[..group.headings.size - 1])
+    }
+  }
+}
