@@ -1,3 +1,5 @@
+import json
+
 // Shows a label as its headings and then its short text.
 fn shown(label: Label) -> Text {
   (label.headings.map(each_heading => "{each_heading}") + [label.short]).join(" ▸ ")
@@ -211,4 +213,27 @@ test "an added label joins its group, and the others stay as they were" {
   result.add("Reading list for May - Google Docs")
   expect result.labels[..6] == trim(tabs).labels
   expect result.labels[6].short == "May" and result.groups()[2].positions == [0, 5, 6]
+}
+
+test "a rule can be saved as JSON, and keeps its way of cutting" {
+  result = trim(["prod-eu", "prod-us"], Options { cuts_at_hyphens: true })
+  saved = json.encode_deep(result.rule)
+  expect saved
+    == `{"cuts_at_hyphens":true,"branches":[{"heading":{"start":"prod-","middles":[],"end":""},"branches":[]}]}`
+  expect json.decode<Rule>(saved).apply("prod-asia").short == "asia"
+  expect json.decode<Rule>("\{}") fails json.Error { .. }
+}
+
+test "saved labels can still be rebuilt" {
+  loaded = json.decode<List<Label>>(json.encode(trim(tabs).labels))
+  expect loaded.filter_map(label => label.rebuild()) == tabs
+}
+
+test "a rule that was written by hand can't split a word or empty a label" {
+  loaded = json.decode<Rule>(
+    `{"cuts_at_hyphens":false,"branches":[{"heading":{"start":"Pre"}},{"heading":{"end":"All"}}]}`
+  )
+
+  label = each("Preview", "Pre", "All", " All")
+  expect loaded.apply(label) == Label { headings: [], short: label }
 }

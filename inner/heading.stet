@@ -1,5 +1,6 @@
 // Takes shared wording out of a label, and puts it back.
 
+import json { Json }
 import unicode
 import ./wording { Wording }
 
@@ -12,7 +13,7 @@ const gap_cost = 5
 
 // The wording that a group's labels share. Each of them begins with `start`, has the `middles` in
 // this order, and finishes with `end`. The separators next to a cut belong to the heading.
-pub data Heading { start: Text = "", middles: List<Text> = [], end: Text = "" }
+pub data Heading is Json { start: Text = "", middles: List<Text> = [], end: Text = "" }
 
 // Shows "…" wherever the labels differ, as in "Sales in … for region …".
 pub Heading is Shown {

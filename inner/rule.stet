@@ -3,12 +3,13 @@
 // Every label is trimmed here, whether or not the rule was made from it. The package's promises
 // hold for any headings at all, so the code that chooses them can't break one.
 
+import json { Json }
 import ./heading { Heading }
 import ./wording { Wording }
 
 // A trimmed label. Its headings go from the outermost to the innermost. If it has none, `short` is
 // the whole label.
-pub data Label { headings: List<Heading>, short: Text }
+pub data Label is Json { headings: List<Heading>, short: Text }
 
 // Returns the original label. Returns none only if `short` can't have come from these headings.
 pub fn Label.rebuild(self) -> Text? {
@@ -21,6 +22,9 @@ pub fn Label.rebuild(self) -> Text? {
 pub data Branch { heading: Heading, branches: List<Branch> = [] }
 
 pub type Rule { cuts_at_hyphens: Bool, branches: List<Branch> }
+
+// A rule that's read needs no checking, since `apply` tests each cut on the label itself.
+pub Rule is Json
 
 internal fn Rule.new(take branches: List<Branch>, cuts_at_hyphens: Bool) -> Rule {
   Rule { cuts_at_hyphens, branches }

@@ -1,6 +1,7 @@
 // Tries the package's promises on generated labels, using only what a caller can see.
 
-import titletrim { Heading, Label, Options, trim }
+import json
+import titletrim { Heading, Label, Options, Rule, trim }
 import unicode
 
 // Labels are made from these, so the test knows where a cut may fall without asking the package.
@@ -235,4 +236,10 @@ test "each label is in one group, which comes after its parent" (sample: Sample)
       expect groups[at - 1].headings.starts_with(group.headings[..group.headings.size - 1])
     }
   }
+}
+
+test "a saved rule trims as it did before" (sample: Sample) {
+  result = trim(sample.texts(), sample.options())
+  loaded = json.decode<Rule>(json.encode_deep(result.rule))
+  expect sample.texts().map(text => loaded.apply(text)) == result.labels
 }
