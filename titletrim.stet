@@ -16,12 +16,28 @@ pub data Trimmed { labels: List<Label>, rule: Rule }
 
 // Finds the wording that the labels share, and trims each of them.
 pub fn trim(labels: [Text], options: Options = Options {}) -> Trimmed {
+  claim result.labels.size == labels.size
+  claim every at, label in result.labels { label == result.rule.apply(labels[at]) }
+  claim every at, label in result.labels { label.rebuild() == labels[at] }
+  claim every at, label in result.labels { label.short.is_empty() == labels[at].is_empty() }
+  claim every a in 0..labels.size {
+    every b in 0..labels.size {
+      if labels[a] != labels[b] and result.labels[a].headings == result.labels[b].headings {
+        result.labels[a].short != result.labels[b].short
+      }
+    }
+  }
+
   learned = grouping.learn(labels, options)
   Trimmed { labels: labels.map(label => learned.apply(label)), rule: learned }
 }
 
 // Trims a label that arrived later, and adds it to the end. The others don't change.
-pub fn Trimmed.add(edit self, label: Str) { @labels.push(@rule.apply(label)) }
+pub fn Trimmed.add(edit self, label: Str) {
+  claim @labels == old @labels + [@rule.apply(label)] and identical(@rule, old @rule)
+
+  @labels.push(@rule.apply(label))
+}
 
 // The labels that have exactly these headings, as positions in `Trimmed.labels`.
 pub data Group { headings: List<Heading>, positions: List<Size> }

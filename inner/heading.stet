@@ -1,5 +1,7 @@
 // Takes shared wording out of a label, and puts it back.
 
+part heading_proofs
+
 import json { Json }
 import unicode
 import ./wording { Wording }
@@ -43,6 +45,9 @@ pub fn middle_saving(middle: Str) -> Int { unicode.display_width(middle) - gap_c
 // Returns what's left of a label without this heading's wording. Returns none if the label doesn't
 // have that wording, or if taking it out would split a word or leave none.
 internal fn Heading.shorten(self, label: Wording) -> Wording? {
+  claim if result is some(short) { @restored(short.text) == label.text.bytes }
+  claim if result is some(short) { not short.text.is_empty() }
+
   if not label.text.starts_with(@start) or not label.text.ends_with(@end) { return none }
   var from = @start.size
   to = label.text.size - @end.size
@@ -51,27 +56,53 @@ internal fn Heading.shorten(self, label: Wording) -> Wording? {
   if not @end.is_empty() and not label.word_ends_at(to) { return none }
 
   var short = Wording { text: "", words: [] }
-  for middle in @middles {
+  for done, middle in @middles {
+    invariant @start.size <= from < to
+    invariant ends_at_gap(done, short.text)
+    invariant filled(@middles[..done], short.text) == label.text.bytes[@start.size..from]
+
     at = try label.find_between_words(middle, from, to)
     if not can_precede_gap(label.text[from..at]) { return none }
+    spec so_far = label.text.bytes[@start.size..from]
+    spec part = label.text.bytes[from..at]
+    proof one_more_gap(@middles[..done], short.text, part, middle)
+    prove @middles[..done + 1] == @middles[..done] + [middle]
+    prove label.text.bytes[at..at + middle.size] == middle.bytes
+    prove label.text.bytes[@start.size..at + middle.size] == so_far + part + middle.bytes
     short.add_part(label, from, at)
     short.text.add(gap)
     from = at + middle.size
   }
 
+  proof tail_is_kept(@middles, short.text, label.text.bytes[from..to])
   short.add_part(label, from, to)
+  prove filled(@middles, short.text) == label.text.bytes[@start.size..to]
   short
 }
 
 // A middle goes back in the next gap, so the text before it can't have anything that looks like
 // one.
-pub fn can_precede_gap(part: Str) -> Bool { (part + gap).bytes.find_bytes(gap) == part.size }
+pub fn can_precede_gap(part: Str) -> Bool {
+  claim if result { has_no_early_gap(part) }
+
+  (part + gap).bytes.find_bytes(gap) == part.size
+}
 
 // Undoes `shorten`. Returns none if the short label has too few gaps to have come from this
 // heading.
 internal fn Heading.restore(self, short: Str) -> Text? {
+  claim (result is none) == (@restored(short) is none)
+  claim if result is some(text) { @restored(short) == text.bytes }
+
   var label = copy @start, rest = short
-  for middle in @middles {
+  for done, middle in @middles {
+    invariant @restored(short)
+      == if filled(@middles[done..], rest) is some(tail) {
+        some(label.bytes + tail + @end.bytes)
+      } else {
+        none
+      }
+
     at = try rest.bytes.find_bytes(gap)
     label.add(rest[..at])
     label.add(middle)

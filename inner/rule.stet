@@ -13,9 +13,23 @@ pub data Label is Json { headings: List<Heading>, short: Text }
 
 // Returns the original label. Returns none only if `short` can't have come from these headings.
 pub fn Label.rebuild(self) -> Text? {
+  claim (result is none) == (rebuilt(@headings, @short) is none)
+  claim if result is some(text) { rebuilt(@headings, @short) == text.bytes }
+
   var text = copy @short
-  for heading in reverse @headings { text = try heading.restore(text) }
+  for at, heading in reverse @headings {
+    invariant rebuilt(@headings[..at], text) == rebuilt(@headings, @short)
+
+    text = try heading.restore(text)
+  }
+
   text
+}
+
+// The label that a short one stands for, once each heading is put back, from the innermost out.
+internal spec fn rebuilt(headings: [Heading], short: [u8]) -> [u8]? {
+  innermost = headings.last() else return short
+  rebuilt(headings[..headings.size - 1], try innermost.restored(short))
 }
 
 // A heading, and the branches for the subgroups under it.
@@ -33,9 +47,15 @@ internal fn Rule.new(take branches: List<Branch>, cuts_at_hyphens: Bool) -> Rule
 // Trims a label by the first heading that fits it, then by the first under that one, and so on. A
 // label that fits none comes back whole.
 pub fn Rule.apply(self, label: Str) -> Label {
+  claim rebuilt(result.headings, result.short) == label.bytes
+  claim result.short.is_empty() == label.is_empty()
+
   var headings = List<Heading>(), short = Wording(label, @cuts_at_hyphens)
   var branches: [Branch] = @branches
   while first_fit(branches, short) is some((at, shorter)) {
+    invariant rebuilt(headings, short.text) == label.bytes
+    invariant short.text.is_empty() == label.is_empty()
+
     headings.push(branches[at].heading)
     short = shorter
     branches = branches[at].branches

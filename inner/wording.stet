@@ -24,6 +24,8 @@ fn Wording.first_word_from(self, at: Int) -> Int { @words.partition_point(word =
 
 // Returns the first place in `from..to` where `middle` fills the space between two words.
 pub fn Wording.find_between_words(self, middle: Str, from: Int, to: Int) -> Int? {
+  claim if result is some(at) { at + middle.size < to and appears_at(@text, middle, at) }
+
   for word in @words[@first_word_from(from)..] {
     end = word.end + middle.size
     if end >= to { break }
@@ -35,6 +37,8 @@ pub fn Wording.find_between_words(self, middle: Str, from: Int, to: Int) -> Int?
 
 // Adds a part of another label, which mustn't begin or end inside a word.
 pub fn Wording.add_part(edit self, source: Wording, from: Int, to: Int) {
+  claim @text.bytes == (old @text).bytes + source.text.bytes[from..to]
+
   shift = @text.size - from
   for word in source.words[source.first_word_from(from)..source.first_word_from(to)] {
     @words.push(Word { start: word.start + shift, end: word.end + shift })
