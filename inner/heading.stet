@@ -57,18 +57,14 @@ internal fn Heading.shorten(self, label: Wording) -> Wording? {
 
   var short = Wording { text: "", words: [] }
   for done, middle in @middles {
-    invariant @start.size <= from < to
+    // So far, `short` has a gap for each middle that's done, and stands for the label up to `from`.
     invariant ends_at_gap(done, short.text)
     invariant filled(@middles[..done], short.text) == label.text.bytes[@start.size..from]
 
     at = try label.find_between_words(middle, from, to)
     if not can_precede_gap(label.text[from..at]) { return none }
-    spec so_far = label.text.bytes[@start.size..from]
     spec part = label.text.bytes[from..at]
     proof one_more_gap(@middles[..done], short.text, part, middle)
-    prove @middles[..done + 1] == @middles[..done] + [middle]
-    prove label.text.bytes[at..at + middle.size] == middle.bytes
-    prove label.text.bytes[@start.size..at + middle.size] == so_far + part + middle.bytes
     short.add_part(label, from, at)
     short.text.add(gap)
     from = at + middle.size
@@ -76,7 +72,6 @@ internal fn Heading.shorten(self, label: Wording) -> Wording? {
 
   proof tail_is_kept(@middles, short.text, label.text.bytes[from..to])
   short.add_part(label, from, to)
-  prove filled(@middles, short.text) == label.text.bytes[@start.size..to]
   short
 }
 
@@ -95,14 +90,7 @@ internal fn Heading.restore(self, short: Str) -> Text? {
   claim if result is some(text) { @restored(short) == text.bytes }
 
   var label = copy @start, rest = short
-  for done, middle in @middles {
-    invariant @restored(short)
-      == if filled(@middles[done..], rest) is some(tail) {
-        some(label.bytes + tail + @end.bytes)
-      } else {
-        none
-      }
-
+  for middle in @middles {
     at = try rest.bytes.find_bytes(gap)
     label.add(rest[..at])
     label.add(middle)

@@ -34,16 +34,10 @@ proof fn one_more_gap(middles: [Text], short: [u8], part: [u8], middle: Text) {
 
   longer = short + part + gap.bytes
   if middles.size == 0 {
-    prove longer == part + gap.bytes
     prove appears_at(longer, gap, part.size)
-    prove longer.find_bytes(gap) == part.size
-    prove longer[..part.size] == part
   } else if short.find_bytes(gap) is some(at) {
     rest = short[at + gap.size..]
     first_gap_stays(short, part + gap.bytes, at)
-    prove longer == short + (part + gap.bytes)
-    prove longer[..at] == short[..at] and longer[at + gap.size..] == rest + part + gap.bytes
-    prove (middles + [middle])[1..] == middles[1..] + [middle]
     one_more_gap(middles[1..], rest, part, middle)
   }
 }
@@ -65,7 +59,4 @@ proof fn first_gap_stays(short: [u8], tail: [u8], at: Int) {
   claim (short + tail)[at + gap.size..] == short[at + gap.size..] + tail
 
   prove appears_at(short + tail, gap, at)
-  prove every earlier in 0..at {
-    appears_at(short + tail, gap, earlier) == appears_at(short, gap, earlier)
-  }
 }

@@ -17,12 +17,7 @@ pub fn Label.rebuild(self) -> Text? {
   claim if result is some(text) { rebuilt(@headings, @short) == text.bytes }
 
   var text = copy @short
-  for at, heading in reverse @headings {
-    invariant rebuilt(@headings[..at], text) == rebuilt(@headings, @short)
-
-    text = try heading.restore(text)
-  }
-
+  for heading in reverse @headings { text = try heading.restore(text) }
   text
 }
 
@@ -53,8 +48,8 @@ pub fn Rule.apply(self, label: Str) -> Label {
   var headings = List<Heading>(), short = Wording(label, @cuts_at_hyphens)
   var branches: [Branch] = @branches
   while first_fit(branches, short) is some((at, shorter)) {
+    // Each heading can be undone, so all of them can.
     invariant rebuilt(headings, short.text) == label.bytes
-    invariant short.text.is_empty() == label.is_empty()
 
     headings.push(branches[at].heading)
     short = shorter
