@@ -15,7 +15,7 @@ pub type Rule = rule.Rule
 pub data Trimmed { labels: List<Label>, rule: Rule }
 
 // Finds the wording that the labels share, and trims each of them.
-pub fn trim(labels: [Text], options: Options = Options {}) -> Trimmed {
+pub fn trim(labels: [Str], options: Options = Options {}) -> Trimmed {
   claim result.labels.size == labels.size
   claim every at, label in result.labels { label == result.rule.apply(labels[at]) }
   claim every at, label in result.labels { label.rebuild() == labels[at] }

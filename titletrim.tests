@@ -237,3 +237,7 @@ test "a rule that was written by hand can't split a word or empty a label" {
   label = each("Preview", "Pre", "All", " All")
   expect loaded.apply(label) == Label { headings: [], short: label }
 }
+
+test "borrowed labels can be trimmed too" {
+  expect trim("Sales North\nSales South".lines()).outline() == "Sales …\n  North\n  South\n"
+}

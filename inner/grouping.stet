@@ -19,7 +19,7 @@ pub data Options {
   cuts_at_hyphens: Bool = false,
 }
 
-pub fn learn(texts: [Text], options: Options) -> Rule {
+pub fn learn(texts: [Str], options: Options) -> Rule {
   // Sorting makes the rule independent of the labels' order. A repeat shares nothing worth lifting
   // with its twin, and a blank label shouldn't stop the others from sharing a heading.
   var distinct = texts.sorted()
