@@ -149,7 +149,10 @@ fn Run.is_inside_word(self, cuts_at_hyphens: Bool) -> Bool {
   match only.char {
     '-' | '\u{2010}' | '\u{2011}' | '\u{5be}' => not cuts_at_hyphens
     '·' => is_between_letters  // As in the Catalan "col·lecció".
-    '.' => is_between_letters and not has_letter(@before, last - 1) and not has_letter(@after, 1)
+    // As in "U.S" and "Ph.D.", but not "cpu.user".
+    '.' => is_between_letters
+      and not has_letter(@after, 1)
+      and (not has_letter(@before, last - 1) or @after.get(1)?.char == '.')
     else => false
   }
 }
@@ -189,7 +192,7 @@ fn Run.sign_size(self) -> Int {
   }
 
   var size = 0
-  if @cells.last()?.char == '.' { size += 1 }
+  if @cells.last()?.char == '.' and @cells.get(@cells.size - 2)?.char != '.' { size += 1 }
   if @cells.get(@cells.size - size - 1) is some(cell) and is_dash(cell.char) { size += 1 }
   size
 }

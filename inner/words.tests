@@ -17,6 +17,7 @@ test "a word keeps its own punctuation, accents and invisible characters" {
     "e-mail",
     "COVID-19",
     "U.S.A.",
+    "Ph.D.",
     "col·lecció",
     "C++",
     "AT&T",
@@ -70,6 +71,7 @@ test "a comparison doesn't lose its number's sign or point" {
 test "numbers that are only neighbors are separate words" {
   expect words_of("2020 100, 7 12; Q1 100 or 1 2000").size == 9
   expect words_of("Fig.5") == ["Fig", "5"]
+  expect words_of("10..20") == ["10", "20"]
 }
 
 test "hyphens separate words if the caller asks" {
