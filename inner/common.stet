@@ -64,19 +64,40 @@ fn shared_end(labels: [Wording], start_size: Size) -> Text {
   ""
 }
 
-// Takes the longest middle that's worth a gap, and then looks for more on each side of it.
-fn shared_middles(labels: [Wording]) -> List<Text> {
-  if labels.any(label => label.words.size < 3) { return [] }
+// What's left to do, going from the labels' starts to their ends.
+type Task = search(List<Wording>) | lift(Text)
+
+// Takes the longest middle, and then looks for more on each side of it.
+fn shared_middles(take labels: List<Wording>) -> List<Text> {
+  var middles = List<Text>(), tasks: List<Task> = [:search(labels)]
+  while tasks.pop() is some(task) {
+    match take task {
+      :lift(middle) => middles.push(middle)
+      :search(parts) => {
+        (lefts, middle, rights) = split_at_longest_middle(parts) else continue
+        tasks.push(:search(rights))
+        tasks.push(:lift(middle))
+        tasks.push(:search(lefts))
+      }
+    }
+  }
+
+  middles
+}
+
+// Returns none if the labels share no middle that's worth a gap.
+fn split_at_longest_middle(labels: [Wording]) -> (List<Wording>, Text, List<Wording>)? {
+  if labels.any(label => label.words.size < 3) { return none }
   var found = stretches.find(labels, min_labels: labels.size)
   found.retain(stretch => stretch.place is :middle and middle_saving(stretch.text) > 0)
-  found.sort_by(stretch => -middle_saving(stretch.text))
+  found.sort_by_int(stretch => -middle_saving(stretch.text))
 
   for stretch in found {
     (lefts, rights) = split_around(labels, stretch.text) else continue
-    return shared_middles(lefts) + [stretch.text] + shared_middles(rights)
+    return (lefts, stretch.text, rights)
   }
 
-  []
+  none
 }
 
 // Returns each label's parts before and after a middle, or none if one of them can't give it up.

@@ -56,6 +56,7 @@ fn subgroups(labels: [Wording], levels: Size, options: Options) -> List<Branch> 
       ranking.take_label(at)
     }
 
+    // allow(may-not-terminate): `levels` falls with each call.
     branches.push(Branch { heading, branches: subgroups(shorts, levels - 1, options) })
   }
 
