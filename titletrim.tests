@@ -241,3 +241,20 @@ test "a rule that was written by hand can't split a word or empty a label" {
 test "borrowed labels can be trimmed too" {
   expect trim("Sales North\nSales South".lines()).outline() == "Sales …\n  North\n  South\n"
 }
+
+test "a survey of 2,000 columns gets a heading for each question" {
+  var labels = List<Text>()
+  for question in 0..400 {
+    for item in ["food", "room", "staff", "price", "view"] {
+      labels.push("Q{question}. What did you think on visit {question}? - {item}")
+    }
+  }
+
+  result = trim(labels, Options { lifts_middles: false })
+  expect result.labels.filter_map(label => label.rebuild()) == labels
+  expect result.groups().size == 400
+  expect result.groups().all(group => group.positions.size == 5)
+
+  // The wording that all the questions share is lifted first, and each is then a subgroup.
+  expect shown(trim(labels).labels[36]) == "… What did you think on visit … ▸ Q7. … 7? - … ▸ room"
+}

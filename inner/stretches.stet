@@ -6,11 +6,7 @@ import ./wording { Wording }
 pub type Place = beginning | middle | ending
 
 // A run of words with the separators on both sides of it, and the labels that have it, in order.
-pub data Stretch { text: Text, place: Place, uses: List<Use> }
-
-// A label that has a stretch, and numbers that identify the words beside its first occurrence
-// there.
-pub data Use { label: Size, word_before: Size?, word_after: Size? }
+pub data Stretch { text: Text, place: Place, labels: List<Size> }
 
 // Returns the stretches that at least `min_labels` of the labels have, which has to be 2 or more.
 // One is left out if it's always part of the same longer one.
@@ -25,18 +21,13 @@ pub fn find(labels: [Wording], min_labels: Size) -> List<Stretch> {
   var pending = split_by_word(everywhere, ids, 0).map(spots => (1, spots))
   var found = List<Stretch>()
   while pending.pop() is some((size, spots)) {
-    var firsts = copy spots
-    firsts.dedup_by(spot => spot.label)
-    if firsts.size < min_labels or is_same_word(spots, ids, -1) { continue }
+    var owners = spots.map(spot => spot.label)
+    owners.dedup()
+    if owners.size < min_labels or is_same_word(spots, ids, -1) { continue }
     if not is_same_word(spots, ids, size) {
       (text, place) = stretch_at(labels[spots[0].label], spots[0].word, size)
-      uses = firsts.map(spot => Use {
-        label: spot.label,
-        word_before: id_near(spot, ids, -1),
-        word_after: id_near(spot, ids, size),
-      })
-
-      found.push(Stretch { text, place, uses })
+      owners.shrink_to_fit()  // It has room for every spot, and a word may repeat many times.
+      found.push(Stretch { text, place, labels: owners })
     }
 
     for part in take split_by_word(spots, ids, size) { pending.push((size + 1, part)) }

@@ -1,8 +1,6 @@
 fn stretches_of(texts: [Text], min_labels: Size = 2) -> List<(Text, Text, List<Size>)> {
   found = find(texts.map(text => Wording(text)), min_labels)
-  found
-    .map(stretch => (stretch.text, "{stretch.place}", stretch.uses.map(use => use.label)))
-    .sorted()
+  found.map(stretch => (stretch.text, "{stretch.place}", stretch.labels)).sorted()
 }
 
 test "each stretch is as long as its labels allow" {
