@@ -12,3 +12,16 @@
 4. No cut falls inside a word, a number or a bracketed phrase.
 5. A label that arrives later gets those same promises, and one that the rule was made from is trimmed just as it was the first time.
 6. A label is never lost or refused, and the order that I give them in doesn't change how they're trimmed.
+
+## Other rules
+- A repeated label counts once toward a heading. With only one different label, nothing is trimmed.
+- A label with no word in it stays whole, and doesn't stop the others from sharing a heading.
+- A label that's nothing but a heading's wording stays outside that group.
+- A heading always has a word in it. Shared punctuation alone isn't lifted.
+- The separator beside a cut goes in the heading. A "?" or "!" that ends the label can too, but a closing period stays with its word.
+- A middle counts as saving its width less 5 columns, so " and " and " for " aren't lifted.
+- A middle isn't lifted from a label that has " … " before it, whether that's its own or a gap from an outer heading.
+- A period between words separates them, as in "cpu.user" and "Node.js". Between digits or initials it doesn't.
+- A bracket with no partner is an ordinary character. Quotation marks aren't brackets.
+- A phrase in round or angle brackets that touches a word is part of it, so "Revenue(USD)" isn't cut.
+- Where a label could join several subgroups, the one that saves most for each label gets it. A later label goes under the first heading that fits, in that same order.

@@ -1,2 +1,86 @@
 # titletrim
-Removes the wording that sibling labels share and lifts it into headings.
+A Stet package that removes the wording that sibling labels share and lifts it into headings. It's for browser tabs, chart legends, survey columns and the like.
+
+Add it to your program with `stet add PATH/TO/THIS/FOLDER local/titletrim`, and then:
+
+```stet
+import local/titletrim
+
+fn main() {
+  tabs = titletrim.trim([
+    "Otters - Wikipedia",
+    "Reading list for March - Google Docs",
+    "Wham! - Wikipedia",
+    "Recipes - Google Docs",
+    "Reading list for April - Google Docs",
+    "Settings",
+  ])
+
+  Console.print(tabs.outline())
+
+  later = tabs.rule.apply("Herons - Wikipedia")
+  Console.print(later.short)
+  if later.rebuild() is some(original) { Console.print(original) }
+}
+```
+```text
+Settings
+… - Wikipedia
+  Otters
+  Wham!
+… - Google Docs
+  Recipes
+  Reading list for …
+    March
+    April
+
+Herons
+Herons - Wikipedia
+```
+demo/main.stet also titles a legend, and saves a rule as JSON.
+
+## Calls
+| Call | What it gives |
+|-|-|
+| `trim(labels, options)` | A `Trimmed`, which has the `labels` in the order that you gave them, and their `rule`. |
+| `label.short`, `label.headings` | What's left of a label, and its headings from the outermost in. With no headings, it's whole. |
+| `label.rebuild()` | The original. It's none only for a `Label` that you made or edited yourself. |
+| `trimmed.groups()` | Each group's `headings` and the `positions` of its labels, with subgroups after their parent. |
+| `trimmed.outline()` | The groups as indented text. |
+| `rule.apply(text)` | A later label, trimmed by the headings that it fits. The rule doesn't change. |
+| `trimmed.add(text)` | The same, added to `labels`. To get new headings, call `trim` again. |
+
+A heading has a `start`, `middles` and an `end`, and `"{heading}"` shows it with "…" where its labels differ. A lifted middle leaves " … " in the short label, so "Sales in 2020 for region North" can become "2020 … North" under "Sales in … for region …".
+
+Labels in *different* groups may have the same short text. If you'll show one flat list under one title, as in a legend, set `subgroup_levels: 0`.
+
+Save a rule with `json.encode_deep(rule)`, and read it with `json.decode<titletrim.Rule>(text)`. Labels and headings can be saved as JSON too.
+
+| Option | Default | Meaning |
+|-|-|-|
+| `min_saving` | 10 | The columns of text that a subgroup must save, after its heading is shown once. What *all* labels share is lifted however little it saves. |
+| `subgroup_levels` | 2 | How deeply subgroups may nest. |
+| `lifts_middles` | true | Whether to lift middles, as well as beginnings and endings. |
+| `cuts_at_hyphens` | false | Whether "prod-eu-web" is three words. If so, "Non-smoker" is two. |
+
+## Where it cuts
+It cuts at spaces, at separators such as `_ / | : , . =` and dashes, and beside a bracketed phrase. These stay whole:
+- words, such as `don't`, `e-mail`, `U.S.A.`, `C++` and `student(s)`
+- numbers, such as `-3.14`, `1,000`, `12 500`, `$5`, `1e-5`, `12:30` and `2027-01-08`
+- bracketed phrases, such as `(net, in USD)`, `[0, 10)`, `<a b>` and `【公式】`
+
+Wording has to match exactly, including its case and spacing, since the original couldn't be rebuilt otherwise.
+
+## What's proved, and what's tested
+These are proved for every call that returns, both of `trim` and of `apply` with any rule, even one written by hand:
+- `rebuild` gives back the original label exactly.
+- Different labels with the same headings have different short labels.
+- A short label is empty only if the original was.
+- `trim` returns every label in its place, just as its rule would trim it.
+
+These are only tested, on examples and generated labels:
+- No cut splits a word, a number or a bracketed phrase, and a trimmed label keeps at least one of those.
+- Shared wording is found, each subgroup saves enough, and the labels' order doesn't matter. The grouping is greedy, so it may not be the one that saves the most.
+- `groups`, `outline` and JSON are right, and no input causes a panic.
+
+10,000 labels take about a third of a second. The time grows with the number of labels times the number of headings, so 100,000 labels with 20,000 headings take half a minute.
