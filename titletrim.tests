@@ -57,6 +57,13 @@ test "hyphens are cut only on request" {
     == ["prod-… ▸ eu", "prod-… ▸ us"]
 }
 
+test "a non-breaking hyphen and a fullwidth colon aren't cut either" {
+  expect trimmed(["Non\u{2011}smoker", "Non\u{2011}drinker"])
+    == ["Non\u{2011}smoker", "Non\u{2011}drinker"]
+
+  expect trimmed(["開始 12：30", "開始 12：45"]) == ["開始 … ▸ 12：30", "開始 … ▸ 12：45"]
+}
+
 test "the rule trims a later label if it fits, and otherwise leaves it whole" {
   saved = trim(["Cats - Wikipedia", "Dogs - Wikipedia"]).rule
   expect shown(saved.apply("Sea otters - Wikipedia")) == "… - Wikipedia ▸ Sea otters"
@@ -80,6 +87,13 @@ test "shared middles are lifted" {
 
 test "a middle that's barely longer than its gap stays" {
   expect trimmed(["Rome and Oslo", "Lima and Bern"]) == ["Rome and Oslo", "Lima and Bern"]
+}
+
+test "a middle is lifted from 6 columns up, however many bytes it has" {
+  short = each(" for ", " für ", " для ", " 東a ")
+  expect trimmed(["a{short}b", "c{short}d"]) == ["a{short}b", "c{short}d"]
+  long = each(" with ", " 東京 ")
+  expect trimmed(["a{long}b", "c{long}d"]) == ["…{long}… ▸ a … b", "…{long}… ▸ c … d"]
 }
 
 test "of two middles in different orders, the longer is lifted" {
@@ -122,6 +136,45 @@ test "a subgroup has to save enough" {
   expect trimmed(labels, Options { min_saving: 12 }) == labels
   expect trimmed(labels + ["Sales c 2020"], Options { min_saving: 22 })[0] == "Sales … 2020 ▸ a"
   expect trimmed(labels + labels, Options { min_saving: 12 }) == labels + labels
+}
+
+test "a saving is in columns, and each gap costs 5" {
+  // Each of these saves 8 columns.
+  (first, second) = each(
+    ("Привет: a", "Привет: b"),
+    ("a: Привет", "b: Привет"),
+    ("東京都: a", "東京都: b"),
+    ("a: 東京都", "b: 東京都"),
+    ("a по сравнен. b", "c по сравнен. d"),
+    ("a versus b measured c", "d versus e measured f"),
+  )
+
+  labels: List<Text> = [first, second, "Other"]
+  expect trim(labels, Options { min_saving: 8 }).labels[0].headings.size == 1
+  expect trimmed(labels, Options { min_saving: 9 }) == labels
+}
+
+test "by default a subgroup has to save 10 columns" {
+  expect trimmed(["Revenue: a", "Revenue: b", "Other"])[0] == "Revenue: a"
+  expect trimmed(["Revenues: a", "Revenues: b", "Other"])[0] == "Revenues: … ▸ a"
+}
+
+test "a label joins the subgroup that saves most columns, and not bytes or characters" {
+  any_saving = Options { min_saving: 0 }
+  expect trimmed(["Привет: a - Wikipedia", "Привет: b", "c - Wikipedia"], any_saving)
+    == ["… - Wikipedia ▸ Привет: a", "Привет: b", "… - Wikipedia ▸ c"]
+
+  expect trimmed(["Wikipedia - a: Привет", "b: Привет", "Wikipedia - c"], any_saving)
+    == ["Wikipedia - … ▸ a: Привет", "b: Привет", "Wikipedia - … ▸ c"]
+
+  expect trimmed(["東京都港区: a - Notes", "東京都港区: b", "c - Notes"], any_saving)
+    == ["東京都港区: … ▸ a - Notes", "東京都港区: … ▸ b", "c - Notes"]
+}
+
+test "a later label that fits two subgroups goes under the one that saves more" {
+  saved = trim(["Homework: a", "Homework: b", "c - Wikipedia", "d - Wikipedia"]).rule
+  expect shown(saved.apply("Homework: e")) == "Homework: … ▸ e"
+  expect shown(saved.apply("Homework: e - Wikipedia")) == "… - Wikipedia ▸ Homework: e"
 }
 
 test "a label that's just the shared stretch stays outside the subgroup" {
@@ -236,6 +289,14 @@ test "a rule that was written by hand can't split a word or empty a label" {
 
   label = each("Preview", "Pre", "All", " All")
   expect loaded.apply(label) == Label { headings: [], short: label }
+}
+
+test "a rule cuts at hyphens only if it says so, whatever its headings are" {
+  branches = `"branches":[{"heading":{"start":"Non-"}}]`
+  keeps = json.decode<Rule>("\{\"cuts_at_hyphens\":false,{branches}}")
+  cuts = json.decode<Rule>("\{\"cuts_at_hyphens\":true,{branches}}")
+  expect shown(keeps.apply("Non-smoker")) == "Non-smoker"
+  expect shown(cuts.apply("Non-smoker")) == "Non-… ▸ smoker"
 }
 
 test "borrowed labels can be trimmed too" {
