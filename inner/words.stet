@@ -18,6 +18,11 @@ fn is_mark(char: Char) -> Bool {
 
 fn is_dash(char: Char) -> Bool { unicode.category(char) is :dash_punctuation }
 
+// Unicode files each script's hyphen among the dashes. Those listed here are the real dashes.
+fn is_hyphen(char: Char) -> Bool {
+  is_dash(char) and char is not '‒'..='―' | '⸺' | '⸻' | '〜' | '〰' | '︱' | '︲' | '﹘'
+}
+
 type Kind = word | space | mark
 
 // One character as a person sees it, such as a letter with its accents. `char` is its first part.
@@ -127,7 +132,8 @@ fn Run.is_inside_number(self) -> Bool {
     return @is_between_thousands()
   }
 
-  unicode.is_digit(left.char) and only.char is ',' | ':' | '/' | '，' | '：' | '\u{ff0f}' | '·'
+  unicode.is_digit(left.char)
+    and only.char is ',' | ':' | '/' | '，' | '：' | '\u{ff0f}' | '·' | '،'
 }
 
 // Whether the digits around the run are grouped as in "12 500".
@@ -147,13 +153,12 @@ fn Run.is_inside_word(self, cuts_at_hyphens: Bool) -> Bool {
   is_between_letters = has_letter(@before, last) and has_letter(@after, 0)
 
   match only.char {
-    '-' | '\u{2010}' | '\u{2011}' | '\u{5be}' => not cuts_at_hyphens
     '·' => is_between_letters  // As in the Catalan "col·lecció".
     // As in "U.S" and "Ph.D.", but not "cpu.user".
     '.' => is_between_letters
       and not has_letter(@after, 1)
       and (not has_letter(@before, last - 1) or @after.get(1)?.char == '.')
-    else => false
+    else => is_hyphen(only.char) and not cuts_at_hyphens
   }
 }
 

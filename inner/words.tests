@@ -78,6 +78,29 @@ test "hyphens separate words if the caller asks" {
   expect words_of("prod-eu-1", cuts_at_hyphens: true) == ["prod", "eu", "1"]
 }
 
+test "every script's hyphen is inside a word, and a dash isn't" {
+  hyphen = each(
+    "-\u{58a}\u{5be}\u{1400}\u{1806}\u{2010}\u{2011}\u{2e17}".char_list()
+      + "\u{2e1a}\u{2e40}\u{2e5d}\u{30a0}\u{fe63}\u{ff0d}\u{10d6e}\u{10ead}".char_list()
+  )
+
+  expect words_of("Non{hyphen}smoker") == ["Non{hyphen}smoker"]
+  expect words_of("Non{hyphen}smoker", cuts_at_hyphens: true) == ["Non", "smoker"]
+  for dash in "‒–—―⸺⸻〜〰︱︲﹘".chars { expect words_of("Rome{dash}Oslo") == ["Rome", "Oslo"] }
+}
+
+test "each mark separates words, and some are inside a number" {
+  for mark in "_/\\|:;,.!?=•…、。，：；！？・｜\u{ff0f}،؛؟।".chars {
+    expect words_of("ab{mark}cd") == ["ab", "cd"]
+  }
+
+  (left, right) = each(("12", "30"), ("１２", "３０"), ("١٢", "٣٠"))
+  cuts_at_hyphens = each(false, true)
+  for mark in ".,:/·，：\u{ff0f}،-–—〜".chars {
+    expect words_of("{left}{mark}{right}", cuts_at_hyphens) == ["{left}{mark}{right}"]
+  }
+}
+
 test "marks before a separator stay with their word" {
   expect words_of("Why? - Site") == ["Why?", "Site"]
   expect words_of("Index of /pub/ - Site") == ["Index", "of", "/pub/", "Site"]
