@@ -50,7 +50,11 @@ fn pairs_of_any_kind(chars: [Char]) -> List<Pair> {
   pairs
 }
 
-fn is_opener(char: Char) -> Bool { unicode.category(char) is :open_punctuation }
+// Unicode counts the low quotation marks, as in „Faust“, as openers, but not their partners as
+// closers. One of them would take the closer that belongs to a real bracket.
+fn is_opener(char: Char) -> Bool {
+  unicode.category(char) is :open_punctuation and char is not '‚' | '„' | '⹂'
+}
 
 pub fn is_closer(char: Char) -> Bool { unicode.category(char) is :close_punctuation }
 

@@ -24,3 +24,20 @@ test "a bracket with no partner makes no phrase" {
   expect phrases_of(each("1) first", "sad :( song", "a < b > c", "Age <5", ") (")).is_empty()
   expect phrases_of("( a (b) c") == ["(b)"]
 }
+
+test "a quotation mark isn't a bracket" {
+  quoted = each("„a“", "‚a‘", "⹂a”", "“a”", "«a»", `"a"`)
+  expect phrases_of("{quoted} or 1) b").is_empty()
+  expect phrases_of("x [0, {quoted} 10) y") == ["[0, {quoted} 10)"]
+}
+
+test "an angle bracket has to touch what it encloses on both sides" {
+  expect phrases_of(each("a < b c> d", "a <b c > d", "a <", "> a")).is_empty()
+}
+
+test "every closer in Unicode ends a phrase" {
+  for code in 0..=0x10ffff {
+    closer = Char.of(u32(code)) else continue
+    if is_closer(closer) { expect phrases_of("x (a b{closer} y") == ["(a b{closer}"] }
+  }
+}
