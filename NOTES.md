@@ -18,7 +18,7 @@
 - A label with no word in it stays whole, and doesn't stop the others from sharing a heading.
 - A label that's nothing but a heading's wording stays outside that group.
 - A heading always has a word in it. Shared punctuation alone isn't lifted.
-- The separator beside a cut goes in the heading. A "?" or "!" that ends the label can too, but a closing period stays with its word.
+- The separator beside a cut goes in the heading. A "?" or "!" that ends the label can too, but a period stays with its word if it closes the label or comes before a space or another mark, as in "U.S.A., 2020".
 - A middle counts as saving its width less 5 columns, so " and " and " for " aren't lifted.
 - A middle isn't lifted from a label that has " … " before it, whether that's its own or a gap from an outer heading.
 - A period between words separates them, as in "cpu.user" and "Node.js". Between digits or initials it doesn't.

@@ -28,6 +28,11 @@ test "shared letters and digits aren't shared wording" {
   expect trimmed(["Preview", "Prepare"]) == ["Preview", "Prepare"]
 }
 
+test "an abbreviation isn't cut from its last period" {
+  expect trimmed(["Made in U.S.A., 2020", "Made in U.K., 2020"])
+    == ["Made in …, 2020 ▸ U.S.A.", "Made in …, 2020 ▸ U.K."]
+}
+
 test "punctuation alone makes no heading" {
   expect trimmed(["- Why?", "- How?"]) == ["- Why?", "- How?"]
 }

@@ -178,15 +178,17 @@ fn Run.marks_of_previous_word(self, end: Int) -> Int {
   if marks.is_empty() { return 0 }
   if left.char is '<' | '>' and marks[0].char == '=' { return 1 }
 
-  // A label's closing question mark can go in a heading, but a period may be an abbreviation's.
+  // A label's closing question mark can go in a heading, but a period may be an abbreviation's,
+  // whether it closes the label or comes before another mark, as in "U.S.A., 2020".
+  period_size = if marks.size > 1 and marks[0].char == '.' and marks[1].char != '.' { 1 } else { 0 }
   if space is none {
     is_closing_period = @after.is_empty() and marks.all(cell => cell.char is '.' | '…')
-    return if is_closing_period { marks.size } else { 0 }
+    return if is_closing_period { marks.size } else { period_size }
   }
 
   ends_sentence = marks.all(cell => cell.char is '.' | '…' | '!' | '?')
   has_other_marks = @cells[marks.size..end].any(cell => cell.kind is :mark)
-  if ends_sentence or has_other_marks { marks.size } else { 0 }
+  if ends_sentence or has_other_marks { marks.size } else { period_size }
 }
 
 // Counts the marks at the run's end that could be the minus sign and decimal point of a number.

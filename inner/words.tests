@@ -112,6 +112,13 @@ test "a label's closing question mark is a separator, and its period isn't" {
   expect words_of("Acme Inc.") == ["Acme", "Inc."]
 }
 
+test "a word keeps its period when another mark follows it" {
+  separator = each(", ", ": ", "; ", "/", "_", "-", "—", "|")
+  expect words_of("U.S.A.{separator}Canada") == ["U.S.A.", "Canada"]
+  expect words_of("Born in the U.S.A.?") == ["Born", "in", "the", "U.S.A."]
+  expect words_of("Acme Inc., 2020") == ["Acme", "Inc.", "2020"]
+}
+
 test "a bracketed phrase is one word" {
   expect words_of("Sales (net, in USD) by [a - b]") == ["Sales", "(net, in USD)", "by", "[a - b]"]
   expect words_of("Sad :( song") == ["Sad", ":(", "song"]
