@@ -3,6 +3,7 @@
 import json
 import titletrim { Heading, Label, Options, Rule, trim }
 import unicode
+import ./unbroken
 
 // Labels are made from these, so the test knows where a cut may fall without asking the package.
 // They resemble each other, to tempt it into cutting inside one.
@@ -15,6 +16,10 @@ const atoms: List<Text> = [
   "don’t",
   "e-mail",
   "e-book",
+  "Non\u{2011}smoker",
+  "Non\u{2011}drinker",
+  "U.S.A.",
+  "U.K.",
   "été",
   "cafe\u{301}",
   "cafe",
@@ -27,7 +32,10 @@ const atoms: List<Text> = [
   "1,000",
   "1,001",
   "12:30",
+  "12：45",
   "12 500",
+  "2027-01-08",
+  "1e-5",
   "(net sales)",
   "(net costs)",
   "(a [b] c)",
@@ -48,6 +56,7 @@ type Sample {
   min_saving: Small,
   subgroup_levels: Small,
   lifts_middles: Bool,
+  cuts_at_hyphens: Bool,
 }
 
 type Phrase = List<Piece> where 1 <= it.size <= 3
@@ -64,8 +73,16 @@ fn Sample.make(self, recipe: [u8]) -> Made {
       made.text.add(separators[Int(piece.separator) % separators.size])
     }
 
+    atom = atoms[Int(piece.atom) % atoms.size]
     made.starts.push(made.text.size)
-    made.text.add(atoms[Int(piece.atom) % atoms.size])
+    for char in atom.chars {
+      // The caller can have a word cut at its hyphen, but never a number.
+      is_cut = @cuts_at_hyphens and char is '-' | '\u{2011}' and atom[0].is_letter()
+      if is_cut { made.ends.push(made.text.size) }
+      made.text.push_char(char)
+      if is_cut { made.starts.push(made.text.size) }
+    }
+
     made.ends.push(made.text.size)
   }
 
@@ -79,6 +96,7 @@ fn Sample.options(self) -> Options {
     min_saving: @min_saving,
     subgroup_levels: @subgroup_levels,
     lifts_middles: @lifts_middles,
+    cuts_at_hyphens: @cuts_at_hyphens,
   }
 }
 
@@ -208,18 +226,59 @@ const scraps: List<Text> = [
   "\n",
   "$",
   "東",
+  "\u{2011}",
+  "：",
+  "/",
+  "'",
+  "%",
+  "„",
+  "٣",
 ]
 
-test "any text at all can be trimmed" (sample: Sample, extra: List<Text>, cuts_at_hyphens: Bool) {
+fn odd_text(picks: [u8]) -> Text { picks.map(pick => scraps[Int(pick) % scraps.size]).join("") }
+
+// Checks a label that wasn't made from atoms, against the model of what has to stay unbroken.
+fn expect_promises_of_any(text: Str, cuts_at_hyphens: Bool, label: Label) {
+  edges = unbroken.edges(text, cuts_at_hyphens)
+  expect_promises(Made { text, starts: edges, ends: edges }, label)
+  expect label.short == text or unbroken.has_word(label.short)
+  expect label.headings.is_empty() or not unicode.trim(label.short).is_empty()
+}
+
+test "any text at all can be trimmed, and keeps the promises" (sample: Sample, extra: List<Text>) {
   texts = extra + sample.labels.map(recipe => {
     pieces = recipe.flat_map(pick => sample.phrases[Int(pick) % 5])
-    picks = pieces.flat_map(piece => [piece.atom, piece.separator])
-    picks.map(pick => scraps[Int(pick) % scraps.size]).join("")
+    odd_text(pieces.flat_map(piece => [piece.atom, piece.separator]))
   })
 
-  for at, label in trim(texts, Options { ..sample.options(), cuts_at_hyphens }).labels {
-    expect label.rebuild() == texts[at]
-    expect label.headings.is_empty() or not unicode.trim(label.short).is_empty()
+  for at, label in trim(texts, sample.options()).labels {
+    expect_promises_of_any(texts[at], sample.cuts_at_hyphens, label)
+  }
+}
+
+fn rule_of(heading: Heading, cuts_at_hyphens: Bool) -> Rule {
+  branch = "\{\"heading\":{json.encode(heading)}}"
+  json.decode<Rule>("\{\"cuts_at_hyphens\":{cuts_at_hyphens},\"branches\":[{branch}]}")
+}
+
+type Picks = List<u8> where 1 <= it.size <= 10
+
+// `trim` only tries the cuts that its labels suggest. This asks for every one there is.
+test "no rule written by hand can break a promise" (picks: Picks, cuts_at_hyphens: Bool) {
+  text = "x {odd_text(picks)}"
+  var headings = List<Heading>()
+  for (from, _) in unicode.char_indices(text) {
+    if from > 0 {
+      headings.extend([Heading { start: text[..from] }, Heading { end: text[from..] }])
+    }
+
+    for (size, _) in unicode.char_indices(text[from..].first_bytes(8)) {
+      headings.push(Heading { middles: [text[from..from + size]] })
+    }
+  }
+
+  for heading in headings {
+    expect_promises_of_any(text, cuts_at_hyphens, rule_of(heading, cuts_at_hyphens).apply(text))
   }
 }
 
