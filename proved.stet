@@ -1,7 +1,8 @@
 // The promises for labels that arrive later. They hold for any rule, even one written by hand.
 // This file is only here for its proofs, and the package's users can't import it.
 
-import ./titletrim { Rule }
+import ./inner/rule { cuts }
+import ./titletrim { Heading, Rule }
 
 // Returns true if a label comes back from being trimmed and rebuilt.
 pub fn is_rebuilt(rule: Rule, label: Text) -> Bool {
@@ -17,4 +18,12 @@ pub fn stay_different(rule: Rule, a: Text, b: Text) -> Bool {
   first = rule.apply(a)
   second = rule.apply(b)
   a == b or first.headings != second.headings or first.short != second.short
+}
+
+// The claims on cuts only cover those that `cuts` lists, so here's a case that was worked by hand.
+// The label is "a b m c d e z". The outer heading leaves "b … c d e", and the inner one "b … d".
+pub proof fn cuts_are_all_found(outer: Heading, inner: Heading) {
+  require outer == Heading { start: "a ", middles: [" m "], end: " z" }
+  require inner == Heading { middles: [" … c "], end: " e" }
+  claim cuts([outer, inner], "b … d") == [2, 3, 6, 11, 3, 8, 9]
 }

@@ -5,6 +5,7 @@ pub module
 import ./inner/grouping
 import ./inner/heading
 import ./inner/rule
+import ./inner/wording { Wording }
 
 pub type Options = grouping.Options
 pub type Heading = heading.Heading
@@ -20,6 +21,17 @@ pub fn trim(labels: [Str], options: Options = Options {}) -> Trimmed {
   claim every at, label in result.labels { label == result.rule.apply(labels[at]) }
   claim every at, label in result.labels { label.rebuild() == labels[at] }
   claim every at, label in result.labels { label.short.is_empty() == labels[at].is_empty() }
+  claim every at, label in result.labels {
+    every cut in rule.cuts(label.headings, label.short) {
+      Wording(labels[at], options.cuts_at_hyphens).is_edge(cut)
+    }
+  }
+
+  claim every at, label in result.labels {
+    label.short == labels[at]
+      or Wording(labels[at], options.cuts_at_hyphens).has_word_in(label.short)
+  }
+
   claim every a in 0..labels.size {
     every b in 0..labels.size {
       if labels[a] != labels[b] and result.labels[a].headings == result.labels[b].headings {

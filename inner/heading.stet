@@ -1,6 +1,6 @@
 // Takes shared wording out of a label, and puts it back.
 
-part heading_proofs
+part heading_proofs, cut_proofs
 
 import json { Json }
 import unicode
@@ -48,6 +48,18 @@ internal fn Heading.shorten(self, label: Wording) -> Wording? {
   claim if result is some(short) { @restored(short.text) == label.text.bytes }
   claim if result is some(short) { not short.text.is_empty() }
 
+  // It cuts only at the edges of words, and what's left is whole words, which can be cut again.
+  spec is_in_order = label.is_in_order()
+  claim if is_in_order and result is some(short) {
+    (every cut in @cuts(short.text) { label.is_edge(cut) })
+      and short.is_in_order()
+      and has_words_of(label, short, @start.size, @middles)
+  }
+
+  claim if is_in_order and result is some(short) {
+    short.words.size > 0 or (short.text == label.text and label.words.size == 0)
+  }
+
   if not label.text.starts_with(@start) or not label.text.ends_with(@end) { return none }
   var from = @start.size
   to = label.text.size - @end.size
@@ -60,18 +72,35 @@ internal fn Heading.shorten(self, label: Wording) -> Wording? {
     // So far, `short` has a gap for each middle that's done, and stands for the label up to `from`.
     invariant ends_at_gap(done, short.text)
     invariant filled(@middles[..done], short.text) == label.text.bytes[@start.size..from]
+    invariant @start.size <= from < to and (done > 0 or from == @start.size)
+    invariant if is_in_order {
+      (every cut in middle_cuts(@middles[..done], short.text, @start.size) { label.is_edge(cut) })
+        and short.is_in_order()
+        and has_words_of(label, short, @start.size, @middles[..done])
+        and (done == 0 or any word in label.words { word.start == from })
+    }
 
     at = try label.find_between_words(middle, from, to)
     if not can_precede_gap(label.text[from..at]) { return none }
     spec part = label.text.bytes[from..at]
     proof one_more_gap(@middles[..done], short.text, part, middle)
+    proof one_more_cut(@middles[..done], short.text, part, middle, @start.size)
+    spec before = short
     short.add_part(label, from, at)
     short.text.add(gap)
+    prove @middles[..done] + [middle] == @middles[..done + 1]
+    prove if is_in_order { keeps_spellings(before, short) }
     from = at + middle.size
   }
 
   proof tail_is_kept(@middles, short.text, label.text.bytes[from..to])
+  proof tail_adds_no_cut(@middles, short.text, label.text.bytes[from..to], @start.size)
+  spec before = short
   short.add_part(label, from, to)
+  prove if is_in_order {
+    label.is_between_words(to) and keeps_spellings(before, short)
+  }
+
   short
 }
 

@@ -27,6 +27,21 @@ internal spec fn rebuilt(headings: [Heading], short: [u8]) -> [u8]? {
   rebuilt(headings[..headings.size - 1], try innermost.restored(short))
 }
 
+// Every offset in the original label at which one of these headings cut it.
+pub spec fn cuts(headings: [Heading], short: [u8]) -> [Int] {
+  innermost = headings.last() else return []
+  outer = headings[..headings.size - 1]
+  longer = innermost.restored(short) else return []
+  cuts(outer, longer) + innermost.cuts(short).map(cut => origin(outer, longer, cut))
+}
+
+// Where an offset in a short label was in the original.
+spec fn origin(headings: [Heading], short: [u8], at: Int) -> Int {
+  innermost = headings.last() else return at
+  longer = innermost.restored(short) else return at
+  origin(headings[..headings.size - 1], longer, innermost.origin(short, at))
+}
+
 // A heading, and the branches for the subgroups under it.
 pub data Branch { heading: Heading, branches: List<Branch> = [] }
 
@@ -45,17 +60,38 @@ pub fn Rule.apply(self, label: Str) -> Label {
   claim rebuilt(result.headings, result.short) == label.bytes
   claim result.short.is_empty() == label.is_empty()
 
+  // Every cut is at the edge of a word, and a label that's trimmed keeps all of at least one.
+  spec whole = Wording(label, @cuts_at_hyphens)
+  claim every cut in cuts(result.headings, result.short) { whole.is_edge(cut) }
+  claim result.short == label or whole.has_word_in(result.short)
+
   var headings = List<Heading>(), short = Wording(label, @cuts_at_hyphens)
   var branches: [Branch] = @branches
   while first_fit(branches, short) is some((at, shorter)) {
     // Each heading can be undone, so all of them can.
     invariant rebuilt(headings, short.text) == label.bytes
 
+    // The words that are left are the original's, so a cut at their edges is at the original's.
+    invariant short.is_in_order() and (short.text == label or short.words.size > 0)
+    invariant every cut in cuts(headings, short.text) { whole.is_edge(cut) }
+    invariant every word in short.words {
+      whole.has_word(
+        origin(headings, short.text, word.start),
+        origin(headings, short.text, word.end),
+        short.spelling_of(word),
+      )
+    }
+
     headings.push(branches[at].heading)
     short = shorter
     branches = branches[at].branches
   }
 
+  prove if short.words.first() is some(word) {
+    appears_at(short.text, short.spelling_of(word), word.start)
+  }
+
+  prove if short.words.first() is some(word) { short.text.bytes.contains(short.spelling_of(word)) }
   Label { headings, short: short.text }
 }
 

@@ -7,6 +7,13 @@ import ./brackets
 // Where a word is in its label, in bytes.
 pub data Word { start: Size, end: Size }
 
+// Whether each word has some of a text's bytes, and comes before the next.
+pub spec fn are_in_order(words: [Word], text_size: Int) -> Bool {
+  (every word in words { word.start < word.end <= text_size }) and every a in 0..words.size {
+    every b in a + 1..words.size { words[a].end <= words[b].start }
+  }
+}
+
 // Only these marks and dashes can separate words. Any other symbol, such as $, %, + or an
 // apostrophe, belongs to the word that it touches.
 fn is_mark(char: Char) -> Bool {
@@ -30,14 +37,34 @@ type Cell { start: Size, char: Char, kind: Kind, begins_word: Bool = false }
 
 // Returns the words of a label, in order.
 pub fn find(text: Str, cuts_at_hyphens: Bool) -> List<Word> {
+  claim are_in_order(result, text.size)
+
   var cells = cells_of(text)
   mark_phrases(edit cells)
   attach_marks(edit cells, cuts_at_hyphens)
+  join_cells(cells, text.size)
+}
+
+spec fn are_laid_out(cells: [Cell], text_size: Int) -> Bool {
+  (every cell in cells { cell.start < text_size }) and every a in 0..cells.size {
+    every b in a + 1..cells.size { cells[a].start < cells[b].start }
+  }
+}
+
+spec fn offset_of(cells: [Cell], text_size: Int, at: Int) -> Int {
+  if 0 <= at < cells.size { cells[at].start } else { text_size }
+}
+
+fn join_cells(cells: [Cell], text_size: Size) -> List<Word> {
+  proved require are_laid_out(cells, text_size)
+  claim are_in_order(result, text_size)
 
   var words = List<Word>()
   for at, cell in cells {
+    invariant are_in_order(words, offset_of(cells, text_size, at))
+
     if cell.kind is not :word { continue }
-    end = cells.get(at + 1)?.start else text.size
+    end = cells.get(at + 1)?.start else text_size
     if edit words.last() is some(word) and word.end == cell.start and not cell.begins_word {
       word.end = end
     } else {
@@ -49,8 +76,12 @@ pub fn find(text: Str, cuts_at_hyphens: Bool) -> List<Word> {
 }
 
 fn cells_of(text: Str) -> List<Cell> {
+  claim are_laid_out(result, text.size)
+
   var cells = List<Cell>(), start = 0
   for grapheme in unicode.graphemes(text) {
+    invariant start + _rest.rest.size == text.size and are_laid_out(cells, start)
+
     char = grapheme.chars.first() else panic("a grapheme is never empty")
 
     // An invisible character, such as a soft hyphen, goes with whatever is before it. That way it
