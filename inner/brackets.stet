@@ -1,5 +1,7 @@
 // Finds the bracketed phrases in a label.
 
+part bracket_proofs
+
 import unicode
 
 // The positions of a phrase's two brackets.
@@ -10,11 +12,32 @@ pub data Pair { open: Size, close: Size }
 // Brackets are paired twice: with their own kind, and with any kind, as in the interval "[0, 10)".
 // What either way encloses is kept whole, since a wrong guess then only costs some trimming.
 pub fn find(chars: [Char]) -> List<Pair> {
+  claim are_brackets(chars, result) and are_apart(result)
+  claim every at in 0..chars.size {
+    if is_in_phrase(chars, at) { encloses(result, at) }
+  }
+
   var pairs = pairs_of_one_kind(chars) + pairs_of_any_kind(chars)
+  prove every at in 0..chars.size {
+    if is_in_phrase(chars, at) { encloses(pairs, at) }
+  }
+
   pairs.sort_by(pair => pair.open)
+  prove every at in 0..chars.size {
+    if is_in_phrase(chars, at) { encloses(pairs, at) }
+  }
 
   var outermost = List<Pair>()
-  for pair in pairs {
+  for done, pair in pairs {
+    invariant every kept in outermost {
+      every later in pairs[done..] { kept.open <= later.open }
+    }
+
+    invariant every earlier in pairs[..done] {
+      any kept in outermost { kept.open <= earlier.open and earlier.close <= kept.close }
+    }
+
+    proof none_opens_and_closes(chars[pair.open])
     if edit outermost.last() is some(last) and pair.open < last.close {
       last.close = max(last.close, pair.close)
     } else {
@@ -26,8 +49,23 @@ pub fn find(chars: [Char]) -> List<Pair> {
 }
 
 fn pairs_of_one_kind(chars: [Char]) -> List<Pair> {
+  claim are_brackets(chars, result)
+  claim every opener in common_openers { has_phrases(result, chars, :only(opener), chars.size) }
+
   var pairs = List<Pair>(), unclosed = Map<Char, List<Size>>()
   for at, char in chars {
+    invariant are_brackets(chars, pairs)
+    invariant every _, stack in unclosed {
+      every open in stack { open < at and may_open(chars[open]) }
+    }
+
+    invariant every opener in common_openers { has_phrases(pairs, chars, :only(opener), at) }
+    invariant every opener in common_openers {
+      has_unclosed(unclosed.get(opener) else [], chars, :only(opener), at)
+    }
+
+    proof partners_are_found(char)
+
     // An angle bracket touches what it encloses, unlike the signs in "a < b" and "Home > News".
     if is_opener(char) or (char == '<' and is_visible(chars.get(at + 1))) {
       unclosed.get_or_insert(char, []).push(at)
@@ -41,8 +79,13 @@ fn pairs_of_one_kind(chars: [Char]) -> List<Pair> {
 }
 
 fn pairs_of_any_kind(chars: [Char]) -> List<Pair> {
+  claim are_brackets(chars, result) and has_phrases(result, chars, :all, chars.size)
+
   var pairs = List<Pair>(), unclosed = List<Size>()
   for at, char in chars {
+    invariant every open in unclosed { open < at and may_open(chars[open]) }
+    invariant has_unclosed(unclosed, chars, :all, at)
+
     if is_opener(char) { unclosed.push(at) }
     if is_closer(char) and unclosed.pop() is some(open) { pairs.push(Pair { open, close: at }) }
   }
