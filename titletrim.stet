@@ -6,6 +6,7 @@ import ./inner/grouping
 import ./inner/heading
 import ./inner/rule
 import ./inner/wording { Wording }
+import ./inner/words { cells_of, splits_nothing }
 
 pub type Options = grouping.Options
 pub type Heading = heading.Heading
@@ -24,6 +25,7 @@ pub fn trim(labels: [Str], options: Options = Options {}) -> Trimmed {
   claim every at, label in result.labels {
     every cut in rule.cuts(label.headings, label.short) {
       Wording(labels[at], options.cuts_at_hyphens).is_edge(cut)
+        and splits_nothing(cells_of(labels[at]), labels[at].size, cut, options.cuts_at_hyphens)
     }
   }
 

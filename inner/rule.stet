@@ -6,6 +6,7 @@
 import json { Json }
 import ./heading { Heading }
 import ./wording { Wording }
+import ./words { cells_of, splits_nothing }
 
 // A trimmed label. Its headings go from the outermost to the innermost. If it has none, `short` is
 // the whole label.
@@ -64,6 +65,11 @@ pub fn Rule.apply(self, label: Str) -> Label {
   spec whole = Wording(label, @cuts_at_hyphens)
   claim every cut in cuts(result.headings, result.short) { whole.is_edge(cut) }
   claim result.short == label or whole.has_word_in(result.short)
+
+  // Whatever is taken for a word, no cut parts two characters that belong together.
+  claim every cut in cuts(result.headings, result.short) {
+    splits_nothing(cells_of(label), label.size, cut, @cuts_at_hyphens)
+  }
 
   var headings = List<Heading>(), short = Wording(label, @cuts_at_hyphens)
   var branches: [Branch] = @branches

@@ -1,6 +1,8 @@
 // Finds a label's words, which are the parts that no cut may split. A number counts as a word,
 // and so does a bracketed phrase. Whatever lies between two words is a separator.
 
+part word_proofs
+
 import unicode
 import ./brackets
 
@@ -23,6 +25,15 @@ fn is_mark(char: Char) -> Bool {
     or is_dash(char)
 }
 
+// These go by the category, as the other tests here do. A proof can then see that no character is
+// of two sorts, which it can't from the separate tables of `unicode.is_letter` and `is_digit`.
+fn is_letter(char: Char) -> Bool {
+  unicode.category(char) is :uppercase_letter | :lowercase_letter | :titlecase_letter
+    | :modifier_letter | :other_letter
+}
+
+fn is_digit(char: Char) -> Bool { unicode.category(char) is :decimal_number }
+
 fn is_dash(char: Char) -> Bool { unicode.category(char) is :dash_punctuation }
 
 // Unicode files each script's hyphen among the dashes. Those listed here are the real dashes.
@@ -33,35 +44,49 @@ fn is_hyphen(char: Char) -> Bool {
 type Kind = word | space | mark
 
 // One character as a person sees it, such as a letter with its accents. `char` is its first part.
-type Cell { start: Size, char: Char, kind: Kind, begins_word: Bool = false }
+pub type Cell { start: Size, char: Char, kind: Kind, begins_word: Bool = false }
 
 // Returns the words of a label, in order.
 pub fn find(text: Str, cuts_at_hyphens: Bool) -> List<Word> {
   claim are_in_order(result, text.size)
+  spec plain = cells_of(text)
+  claim every word in result {
+    splits_nothing(plain, text.size, word.start, cuts_at_hyphens)
+      and splits_nothing(plain, text.size, word.end, cuts_at_hyphens)
+  }
 
   var cells = cells_of(text)
   mark_phrases(edit cells)
+  spec phrased = cells
   attach_marks(edit cells, cuts_at_hyphens)
-  join_cells(cells, text.size)
-}
-
-spec fn are_laid_out(cells: [Cell], text_size: Int) -> Bool {
-  (every cell in cells { cell.start < text_size }) and every a in 0..cells.size {
-    every b in a + 1..cells.size { cells[a].start < cells[b].start }
+  prove chars_of(phrased) == chars_of(plain)
+  prove every at in 0..=cells.size {
+    if is_unbreakable(chars_of(plain), at, cuts_at_hyphens) { is_joined(cells, at) }
+  } by {
+    unbreakable_is_joined(plain, phrased, cells, at, cuts_at_hyphens)
   }
-}
 
-spec fn offset_of(cells: [Cell], text_size: Int, at: Int) -> Int {
-  if 0 <= at < cells.size { cells[at].start } else { text_size }
+  join_cells(cells, text.size)
 }
 
 fn join_cells(cells: [Cell], text_size: Size) -> List<Word> {
   proved require are_laid_out(cells, text_size)
   claim are_in_order(result, text_size)
+  claim every word in result {
+    is_start(cells, word.start) and is_end(cells, text_size, word.end)
+  }
 
   var words = List<Word>()
   for at, cell in cells {
     invariant are_in_order(words, offset_of(cells, text_size, at))
+    invariant every word in words { is_start(cells, word.start) }
+    invariant every word in words {
+      is_end(cells, text_size, word.end) or word.end == offset_of(cells, text_size, at)
+    }
+
+    invariant if at > 0 and cells[at - 1].kind is :word {
+      words.last()?.end == offset_of(cells, text_size, at)
+    }
 
     if cell.kind is not :word { continue }
     end = cells.get(at + 1)?.start else text_size
@@ -75,8 +100,9 @@ fn join_cells(cells: [Cell], text_size: Size) -> List<Word> {
   words
 }
 
-fn cells_of(text: Str) -> List<Cell> {
-  claim are_laid_out(result, text.size)
+// Returns the visible characters of a label.
+pub fn cells_of(text: Str) -> List<Cell> {
+  claim are_laid_out(result, text.size) and are_unmarked(result)
 
   var cells = List<Cell>(), start = 0
   for grapheme in unicode.graphemes(text) {
@@ -103,7 +129,33 @@ fn kind_of(char: Char) -> Kind {
 
 // Makes each bracketed phrase a word, or part of the word that it touches.
 fn mark_phrases(edit cells: [Cell]) {
-  for pair in brackets.find(cells.map(cell => cell.char)) {
+  proved require are_unmarked(cells)
+  spec chars = chars_of(old cells)
+  claim only_gains_words(old cells, cells) and begin_beside_brackets(cells)
+  claim every at in 0..cells.size {
+    if brackets.is_in_phrase(chars, at) { is_joined(cells, at) }
+  }
+
+  prove every char in chars {
+    if is_word_part(char) or brackets.may_open(char) or brackets.may_close(char) {
+      kind_of(char) is :word
+    }
+  } by {
+    word_part_is_word(char)
+    bracket_is_word(char)
+  }
+
+  pairs = brackets.find(cells.map(cell => cell.char))
+  for done, pair in pairs {
+    invariant only_gains_words(old cells, cells) and begin_beside_brackets(cells)
+    invariant every earlier in pairs[..done] {
+      every cell in cells[earlier.open..earlier.close + 1] { cell.kind is :word }
+    }
+
+    invariant every at, cell in cells {
+      if cell.begins_word { not brackets.encloses(pairs, at) }
+    }
+
     next = pair.close + 1
     for edit cell in cells[pair.open..next] { cell.kind = :word }
 
@@ -120,18 +172,45 @@ fn mark_phrases(edit cells: [Cell]) {
 }
 
 fn ends_word(char: Char) -> Bool {
-  unicode.is_letter(char) or unicode.is_digit(char) or brackets.is_closer(char)
+  is_letter(char) or is_digit(char) or brackets.is_closer(char)
 }
 
 // Gives the words the marks that belong to them, like the point in "3.14" or the sign in "-5".
 fn attach_marks(edit cells: [Cell], cuts_at_hyphens: Bool) {
+  proved require every cell in cells { cell.kind is :word or cell.kind == kind_of(cell.char) }
+  spec chars = chars_of(old cells)
+  claim only_gains_words(old cells, cells)
+  claim every at, cell in cells { cell.begins_word == (old cells)[at].begins_word }
+  claim every at, cell in cells {
+    if is_attached(chars, at, cuts_at_hyphens) { cell.kind is :word }
+  }
+
   var from = 0
   while from < cells.size {
+    invariant only_gains_words(old cells, cells) and 0 <= from
+    invariant every at, cell in cells {
+      if at >= from { cell.kind == (old cells)[at].kind }
+    }
+
     size = cells[from..].find_where(cell => cell.kind is :word) else (cells.size - from)
     to = from + size
     if size > 0 {
       run = Run { before: cells[..from], cells: cells[from..to], after: cells[to..] }
       (start, end) = run.separator(cuts_at_hyphens)
+
+      // A sign or an inner mark is the last in its run, and goes with the word after it.
+      prove every at in from..to {
+        if is_attached(chars, at, cuts_at_hyphens) { at >= from + end }
+      } by {
+        proof word_part_is_word(chars[at + 1])
+        prove to == at + 1
+        prove if is_inner_mark(chars, at, cuts_at_hyphens) { from == at } by {
+          word_part_is_word(chars[at - 1])
+        }
+
+        prove if is_inner_mark(chars, at, cuts_at_hyphens) { end == 0 }
+      }
+
       for edit cell in cells[from..from + start] { cell.kind = :word }
       for edit cell in cells[from + end..to] { cell.kind = :word }
     }
@@ -154,7 +233,7 @@ fn Run.is_inside_number(self) -> Bool {
   left = @before.last() else return false
 
   // As in "p<-.05". After a letter, as in "Fig.5", one mark is needed as the separator.
-  if @sign_size() == @cells.size and not unicode.is_letter(left.char) { return true }
+  if @sign_size() == @cells.size and not is_letter(left.char) { return true }
 
   [only] = @cells else return false
   if not has_digit(@after, 0) { return false }
@@ -163,8 +242,7 @@ fn Run.is_inside_number(self) -> Bool {
     return @is_between_thousands()
   }
 
-  unicode.is_digit(left.char)
-    and only.char is ',' | ':' | '/' | '，' | '：' | '\u{ff0f}' | '·' | '،'
+  is_digit(left.char) and only.char is ',' | ':' | '/' | '，' | '：' | '\u{ff0f}' | '·' | '،'
 }
 
 // Whether the digits around the run are grouped as in "12 500".
@@ -225,9 +303,7 @@ fn Run.marks_of_previous_word(self, end: Int) -> Int {
 // Counts the marks at the run's end that could be the minus sign and decimal point of a number.
 fn Run.sign_size(self) -> Int {
   first = @after.first() else return 0
-  if not unicode.is_digit(first.char) and unicode.category(first.char) is not :currency_symbol {
-    return 0
-  }
+  if not is_digit(first.char) and unicode.category(first.char) is not :currency_symbol { return 0 }
 
   var size = 0
   if @cells.last()?.char == '.' and @cells.get(@cells.size - 2)?.char != '.' { size += 1 }
@@ -235,10 +311,8 @@ fn Run.sign_size(self) -> Int {
   size
 }
 
-fn has_digit(cells: [Cell], at: Int) -> Bool {
-  cells.get(at) is some(cell) and unicode.is_digit(cell.char)
-}
+fn has_digit(cells: [Cell], at: Int) -> Bool { cells.get(at) is some(cell) and is_digit(cell.char) }
 
 fn has_letter(cells: [Cell], at: Int) -> Bool {
-  cells.get(at) is some(cell) and unicode.is_letter(cell.char)
+  cells.get(at) is some(cell) and is_letter(cell.char)
 }
