@@ -6,7 +6,7 @@
 import json { Json }
 import ./heading { Heading }
 import ./wording { Wording }
-import ./words { cells_of, splits_nothing }
+import ./words { cells_of, is_more_than_separators, splits_nothing }
 
 // A trimmed label. Its headings go from the outermost to the innermost. If it has none, `short` is
 // the whole label.
@@ -65,6 +65,7 @@ pub fn Rule.apply(self, label: Str) -> Label {
   spec whole = Wording(label, @cuts_at_hyphens)
   claim every cut in cuts(result.headings, result.short) { whole.is_edge(cut) }
   claim result.short == label or whole.has_word_in(result.short)
+  claim every word in whole.words { is_more_than_separators(cells_of(label), word) }
 
   // Whatever is taken for a word, no cut parts two characters that belong together.
   claim every cut in cuts(result.headings, result.short) {

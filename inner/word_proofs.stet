@@ -33,27 +33,39 @@ spec fn is_word_part(char: Char) -> Bool {
     or char is '\'' | '’' | '%' | '+' | '#' | '&' | '@'
 }
 
-// Whether a character is a mark between two digits, or a hyphen that's inside a word.
 spec fn is_inner_mark(chars: [Char], at: Int, cuts_at_hyphens: Bool) -> Bool {
-  if not (0 < at < chars.size - 1) { return false }
-  is_in_number = chars[at] is '.' | ',' | ':' | '/' | '-' | '–' | '·' | '，' | '：' | '\u{ff0f}'
-      | '،'
-    and is_digit(chars[at - 1])
-    and is_digit(chars[at + 1])
+  0 < at < chars.size - 1 and joins(chars[at - 1], chars[at], chars[at + 1], cuts_at_hyphens)
+}
 
-  is_in_word = chars[at] is '-' | '\u{58a}' | '\u{5be}' | '\u{2010}' | '\u{2011}' | '\u{ff0d}'
-    and is_word_part(chars[at - 1])
-    and is_word_part(chars[at + 1])
+// Whether a character is a number's mark between two digits, or a hyphen that's inside a word.
+spec fn joins(left: Char, mark: Char, right: Char, cuts_at_hyphens: Bool) -> Bool {
+  is_in_number = mark is '.' | ',' | ':' | '/' | '-' | '–' | '·' | '，' | '：' | '\u{ff0f}' | '،'
+    and is_digit(left)
+    and is_digit(right)
+
+  is_in_word = mark is '-' | '\u{58a}' | '\u{5be}' | '\u{2010}' | '\u{2011}' | '\u{ff0d}'
+    and is_word_part(left)
+    and is_word_part(right)
 
   is_in_number or (is_in_word and not cuts_at_hyphens)
 }
 
+spec fn is_sign(chars: [Char], at: Int) -> Bool {
+  0 <= at < chars.size - 1 and begins_number(chars.get(at - 1), chars[at], chars[at + 1])
+}
+
 // Whether a character is a minus sign or a decimal point before a digit. It isn't in "Fig.5", in
 // "eu-1" or in "1..5".
-spec fn is_sign(chars: [Char], at: Int) -> Bool {
-  if not (0 <= at < chars.size - 1 and is_digit(chars[at + 1])) { return false }
-  if at > 0 and is_letter(chars[at - 1]) { return false }
-  chars[at] is '-' | '–' or (chars[at] == '.' and (at == 0 or chars[at - 1] != '.'))
+spec fn begins_number(left: Char?, mark: Char, right: Char) -> Bool {
+  if left is some(char) and is_letter(char) { return false }
+  is_digit(right) and (mark is '-' | '–' or (mark == '.' and left != '.'))
+}
+
+// Whether a word has a visible character that's neither a space nor one of the separating marks.
+pub spec fn is_more_than_separators(cells: [Cell], word: Word) -> Bool {
+  any cell in cells {
+    word.start <= cell.start < word.end and kind_of(cell.char) is :word
+  }
 }
 
 spec fn chars_of(cells: [Cell]) -> [Char] { cells.map(cell => cell.char) }
@@ -72,6 +84,10 @@ spec fn offset_of(cells: [Cell], text_size: Int, at: Int) -> Int {
 
 spec fn is_attached(chars: [Char], at: Int, cuts_at_hyphens: Bool) -> Bool {
   is_inner_mark(chars, at, cuts_at_hyphens) or is_sign(chars, at)
+}
+
+spec fn Run.char_before_last(self) -> Char? {
+  if @cells.size > 1 { @cells[@cells.size - 2].char } else { @before.last()?.char }
 }
 
 spec fn are_unmarked(cells: [Cell]) -> Bool {
@@ -121,14 +137,30 @@ spec fn is_end(cells: [Cell], text_size: Int, offset: Int) -> Bool {
   }
 }
 
+spec fn start_with_no_separator(cells: [Cell]) -> Bool {
+  every at, cell in cells {
+    if cell.kind is :word and not is_joined(cells, at) { kind_of(cell.char) is :word }
+  }
+}
+
+// Whether a word that starts at this cell is one from before, with only attached marks ahead of it.
+spec fn leads_to_old_word(before: [Cell], after: [Cell], at: Int) -> Bool {
+  if not (0 <= at < after.size) or after[at].kind is not :word { return true }
+  if at > 0 and after[at - 1].kind is :word { return true }
+  any core in at..after.size { has_only_attached(before, after, at, core) }
+}
+
+spec fn has_only_attached(before: [Cell], after: [Cell], from: Int, core: Int) -> Bool {
+  0 <= from <= core < before.size
+    and after.size == before.size
+    and before[core].kind is :word
+    and every at in from..core { before[at].kind is not :word and after[at].kind is :word }
+}
+
 proof fn word_part_is_word(char: Char) {
   claim if is_word_part(char) {
     kind_of(char) is :word and not brackets.may_open(char) and not brackets.may_close(char)
   }
-}
-
-proof fn bracket_is_word(char: Char) {
-  claim if brackets.may_open(char) or brackets.may_close(char) { kind_of(char) is :word }
 }
 
 proof fn attached_is_mark(chars: [Char], at: Int, cuts_at_hyphens: Bool) {

@@ -55,6 +55,8 @@ pub fn find(text: Str, cuts_at_hyphens: Bool) -> List<Word> {
       and splits_nothing(plain, text.size, word.end, cuts_at_hyphens)
   }
 
+  claim every word in result { is_more_than_separators(plain, word) }
+
   var cells = cells_of(text)
   mark_phrases(edit cells)
   spec phrased = cells
@@ -66,7 +68,10 @@ pub fn find(text: Str, cuts_at_hyphens: Bool) -> List<Word> {
     unbreakable_is_joined(plain, phrased, cells, at, cuts_at_hyphens)
   }
 
-  join_cells(cells, text.size)
+  words = join_cells(cells, text.size)
+  prove every word in words { is_more_than_separators(plain, word) }
+
+  words
 }
 
 fn join_cells(cells: [Cell], text_size: Size) -> List<Word> {
@@ -132,6 +137,7 @@ fn mark_phrases(edit cells: [Cell]) {
   proved require are_unmarked(cells)
   spec chars = chars_of(old cells)
   claim only_gains_words(old cells, cells) and begin_beside_brackets(cells)
+  claim start_with_no_separator(cells)
   claim every at in 0..cells.size {
     if brackets.is_in_phrase(chars, at) { is_joined(cells, at) }
   }
@@ -140,14 +146,12 @@ fn mark_phrases(edit cells: [Cell]) {
     if is_word_part(char) or brackets.may_open(char) or brackets.may_close(char) {
       kind_of(char) is :word
     }
-  } by {
-    word_part_is_word(char)
-    bracket_is_word(char)
   }
 
   pairs = brackets.find(cells.map(cell => cell.char))
   for done, pair in pairs {
     invariant only_gains_words(old cells, cells) and begin_beside_brackets(cells)
+
     invariant every earlier in pairs[..done] {
       every cell in cells[earlier.open..earlier.close + 1] { cell.kind is :word }
     }
@@ -181,13 +185,14 @@ fn attach_marks(edit cells: [Cell], cuts_at_hyphens: Bool) {
   spec chars = chars_of(old cells)
   claim only_gains_words(old cells, cells)
   claim every at, cell in cells { cell.begins_word == (old cells)[at].begins_word }
+  claim every at in 0..cells.size { leads_to_old_word(old cells, cells, at) }
   claim every at, cell in cells {
     if is_attached(chars, at, cuts_at_hyphens) { cell.kind is :word }
   }
 
   var from = 0
   while from < cells.size {
-    invariant only_gains_words(old cells, cells) and 0 <= from
+    invariant from == 0 or from > cells.size or (old cells)[from - 1].kind is :word
     invariant every at, cell in cells {
       if at >= from { cell.kind == (old cells)[at].kind }
     }
@@ -203,12 +208,8 @@ fn attach_marks(edit cells: [Cell], cuts_at_hyphens: Bool) {
         if is_attached(chars, at, cuts_at_hyphens) { at >= from + end }
       } by {
         proof word_part_is_word(chars[at + 1])
-        prove to == at + 1
-        prove if is_inner_mark(chars, at, cuts_at_hyphens) { from == at } by {
-          word_part_is_word(chars[at - 1])
-        }
-
-        prove if is_inner_mark(chars, at, cuts_at_hyphens) { end == 0 }
+        proof attached_is_mark(chars, at, cuts_at_hyphens)
+        prove if is_inner_mark(chars, at, cuts_at_hyphens) { from == at }
       }
 
       for edit cell in cells[from..from + start] { cell.kind = :word }
@@ -224,6 +225,19 @@ type Run { before: [Cell], cells: [Cell], after: [Cell] }
 
 // Returns where the part of the run that really separates words starts and ends.
 fn Run.separator(self, cuts_at_hyphens: Bool) -> (Int, Int) {
+  // Marks are only given to a word that's there.
+  claim if @before.is_empty() { result.0 == 0 }
+  claim if @after.is_empty() { result.1 == @cells.size }
+
+  // A mark that joins its neighbors separates nothing, and a sign goes with its number.
+  claim if @cells is [only] and @before.last() is some(left) and @after.first() is some(right) {
+    if joins(left.char, only.char, right.char, cuts_at_hyphens) { result.1 == 0 }
+  }
+
+  claim if @cells.last() is some(mark) and mark.kind is :mark and @after.first() is some(right) {
+    if begins_number(@char_before_last(), mark.char, right.char) { result.1 < @cells.size }
+  }
+
   if @is_inside_number() or @is_inside_word(cuts_at_hyphens) { return (0, 0) }
   end = @cells.size - @marks_of_next_word()
   (@marks_of_previous_word(end), end)
