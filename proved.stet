@@ -1,8 +1,9 @@
 // The promises for labels that arrive later. They hold for any rule, even one written by hand.
 // This file is only here for its proofs, and the package's users can't import it.
 
+import ./inner/grouping { sorted_set }
 import ./inner/rule { cuts }
-import ./titletrim { Heading, Rule }
+import ./titletrim { Heading, Options, Rule, trim }
 
 // Returns true if a label comes back from being trimmed and rebuilt.
 pub fn is_rebuilt(rule: Rule, label: Text) -> Bool {
@@ -18,6 +19,19 @@ pub fn stay_different(rule: Rule, a: Text, b: Text) -> Bool {
   first = rule.apply(a)
   second = rule.apply(b)
   a == b or first.headings != second.headings or first.short != second.short
+}
+
+// Returns true unless the same labels, in another order or with other repeats, give another rule.
+pub fn order_is_ignored(a: [Str], b: [Str], options: Options) -> Bool {
+  claim result
+
+  if not (a.all(label => b.has(label)) and b.all(label => a.has(label))) { return true }
+  first = trim(a, options)
+  second = trim(b, options)
+  prove every label in sorted_set(a) { sorted_set(b).has(label) }
+  prove every label in sorted_set(b) { sorted_set(a).has(label) }
+  proof same_members_sorted(sorted_set(a), sorted_set(b), (x, y) => x < y)
+  first.rule == second.rule
 }
 
 // The claims on cuts only cover those that `cuts` lists, so here's a case that was worked by hand.

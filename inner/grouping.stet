@@ -19,11 +19,22 @@ pub data Options {
   cuts_at_hyphens: Bool = false,
 }
 
-pub fn learn(texts: [Str], options: Options) -> Rule {
-  // Sorting makes the rule independent of the labels' order. A repeat shares nothing worth lifting
-  // with its twin, and a blank label shouldn't stop the others from sharing a heading.
+pub fn learn(texts: [Str], options: Options) -> Rule { rule_for(sorted_set(texts), options) }
+
+// Sorting makes the rule independent of the labels' order, and a repeat shares nothing worth
+// lifting with its twin.
+pub fn sorted_set(texts: [Str]) -> List<Str> {
+  claim every text in texts { result.has(text) }
+  claim every text in result { texts.has(text) }
+  claim every at in 1..result.size { result[at - 1] < result[at] }
+
   var distinct = texts.sorted()
   distinct.dedup()
+  distinct
+}
+
+fn rule_for(distinct: [Str], options: Options) -> Rule {
+  // A blank label shouldn't stop the others from sharing a heading.
   var labels = distinct.map(text => Wording(text, options.cuts_at_hyphens))
   labels.retain(label => not label.words.is_empty())
 
