@@ -45,6 +45,11 @@ test "every label keeps a word" {
     == ["… - My Docs ▸ New", "… - My Docs ▸ New - Old"]
 }
 
+test "a label keeps a word where the shared beginning touches the shared ending" {
+  expect trimmed(["Q1[the food]", "Q1[2][the food]"]) == ["…[the food] ▸ Q1", "…[the food] ▸ Q1[2]"]
+  expect trimmed(["Question[a]", "Question[2][a]"]) == ["Question… ▸ [a]", "Question… ▸ [2][a]"]
+}
+
 test "with fewer than two different labels, nothing is trimmed" {
   expect trimmed([]).is_empty()
   expect trimmed(["Inbox - Mail"]) == ["Inbox - Mail"]
@@ -104,6 +109,9 @@ test "a middle is lifted from 6 columns up, however many bytes it has" {
 test "of two middles in different orders, the longer is lifted" {
   expect trimmed(["a before b long after c", "d long after e before f"])
     == ["… long after … ▸ a before b … c", "… long after … ▸ d … e before f"]
+
+  expect trimmed(["a long after b before c", "d before e long after f"])
+    == ["… long after … ▸ a … b before c", "… long after … ▸ d before e … f"]
 }
 
 test "a middle stays if a label's own ellipsis would be taken for its gap" {
@@ -176,6 +184,11 @@ test "a label joins the subgroup that saves most columns, and not bytes or chara
     == ["東京都港区: … ▸ a - Notes", "東京都港区: … ▸ b", "c - Notes"]
 }
 
+test "a middle pays for its gap when it competes for a label" {
+  expect trimmed(["Budget: a compared b", "Budget: c", "d compared e"], Options { min_saving: 0 })
+    == ["Budget: … ▸ a compared b", "Budget: … ▸ c", "d compared e"]
+}
+
 test "a later label that fits two subgroups goes under the one that saves more" {
   saved = trim(["Homework: a", "Homework: b", "c - Wikipedia", "d - Wikipedia"]).rule
   expect shown(saved.apply("Homework: e")) == "Homework: … ▸ e"
@@ -226,6 +239,10 @@ test "a subgroup that saves more doesn't pull its labels out of a wider one" {
     "… - Google Docs ▸ Recipes",
     "Settings",
   ]
+
+  // The wider one has to save each label `min_saving`, and " - Google Docs" is 14 columns.
+  expect trimmed(labels, Options { min_saving: 14 }) == trimmed(labels)
+  expect trimmed(labels, Options { min_saving: 15 })[2] == "Recipes - Google Docs"
 
   // With no room to nest, the larger saving wins.
   expect trimmed(labels, Options { subgroup_levels: 1 })[0]

@@ -19,6 +19,7 @@ test "a label without the wording doesn't fit" {
 test "a label isn't left without a word" {
   heading = Heading { start: "Report ", end: " final" }
   expect heading.short_text(each("Report final", "Report  final", "Report - final")) is none
+  expect Heading { start: "Q1", end: "[food]" }.short_text("Q1[food]") is none
 }
 
 test "no cut splits a word, a number or a phrase" {

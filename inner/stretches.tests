@@ -18,6 +18,7 @@ test "each stretch is as long as its labels allow" {
 
 test "words aren't shared if their places or separators differ" {
   expect stretches_of(["a 1", "2 a", "3 a 4", "a: 5", "a"]).is_empty()
+  expect stretches_of(["1 [a]", "2 [a][b]"]).is_empty()
 }
 
 test "a label doesn't share a stretch with itself" {

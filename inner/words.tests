@@ -74,6 +74,16 @@ test "numbers that are only neighbors are separate words" {
   expect words_of("10..20") == ["10", "20"]
 }
 
+test "a mark is only inside a number if it's one of a number's, with a digit on each side" {
+  expect words_of("2020/Q1 a,5 1;2 1e:5") == ["2020", "Q1", "a", "5", "1", "2", "1e", "5"]
+  expect words_of("2x-5 e-5", cuts_at_hyphens: true) == ["2x", "5", "e", "5"]
+}
+
+test "a period is only inside a word between initials" {
+  expect words_of("U.S Node.js cpu.x 1.a a·1")
+    == ["U.S", "Node", "js", "cpu", "x", "1", "a", "a", "1"]
+}
+
 test "hyphens separate words if the caller asks" {
   expect words_of("prod-eu-1", cuts_at_hyphens: true) == ["prod", "eu", "1"]
 }
