@@ -1,7 +1,8 @@
 # Notes
 
 ## Open questions
-- **What is a word?** SPEC.md doesn't say. A hyphen between letters is taken to be inside a word, so that "Non-smoker" never becomes "smoker". Callers with names such as "prod-eu-web" can turn that off. Chinese, Japanese and Thai text is cut only at spaces, punctuation and brackets, since finding its words takes a dictionary.
+- **What is a word?** SPEC.md doesn't say. A hyphen between letters, in any script or width, is taken to be inside a word, so that "Non-smoker" never becomes "smoker". Callers with names such as "prod-eu-web" can turn that off. Chinese, Japanese and Thai text is cut only at spaces, punctuation and brackets, since finding its words takes a dictionary.
+- **Which way should unclear punctuation go?** A period that's the only thing between two words separates them, so "M.Sc.", "5.e3" and "U.S.A.[1]" can be cut there. The ">" of an arrow closes an angle bracket, so "<a -> b>" can be cut after it. A "!" before another mark is a separator, as in "Wham!: live". Keeping these whole would stop "cpu.user" and the like from being trimmed, or take more guessing.
 - **What about a label that's empty when it arrives?** It's returned as it came, under no heading. Trimming never *makes* one empty.
 - **When does a saving justify a heading?** When it's at least 10 columns of text, which the caller can change.
 
@@ -22,6 +23,7 @@
 - A middle counts as saving its width less 5 columns, so " and " and " for " aren't lifted.
 - A middle isn't lifted from a label that has " … " before it, whether that's its own or a gap from an outer heading.
 - A period between words separates them, as in "cpu.user" and "Node.js". Between digits or initials it doesn't.
-- A bracket with no partner is an ordinary character. Quotation marks aren't brackets.
+- A bracket with no partner is an ordinary character. Quotation marks aren't brackets, apart from East Asian ones such as 「」 and the ornaments ❮❯.
+- A comma, a colon, a slash or a dash between two digits is inside the number. That includes the fullwidth ones, and the Arabic comma.
 - A phrase in round or angle brackets that touches a word is part of it, so "Revenue(USD)" isn't cut.
 - Where a label could join several subgroups, the one that saves most for each label gets it. A later label goes under the first heading that fits, in that same order.

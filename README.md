@@ -75,12 +75,21 @@ Wording has to match exactly, including its case and spacing, since the original
 These are proved for every call that returns, both of `trim` and of `apply` with any rule, even one written by hand:
 - `rebuild` gives back the original label exactly.
 - Different labels with the same headings have different short labels.
-- A short label is empty only if the original was.
+- A short label is empty only if the original was. If anything was taken out, it still has one of the original's words, whole, and that word is more than spaces and separators.
+- Every cut, under any depth of headings, is at the edge of a word that the package found in the original. Whatever it takes for a word, no cut falls:
+  - between two characters that are each a letter or a digit of any script, a currency sign, or one of `' ’ % + # & @`
+  - beside a hyphen between two of those, unless `cuts_at_hyphens` is set. The proof covers the ASCII, Unicode, non-breaking, fullwidth, Armenian and Hebrew hyphens.
+  - beside one of `. , : / - – · ， ： ／ ،` between two digits
+  - between a digit and the `-`, `–` or `.` before it, unless that mark follows a letter, as in `Fig.5`, or is a second period, as in `1..5`
+  - inside a bracketed phrase. That's from an opener to the closer that balances it, counting either all brackets but angles, or just one of the pairs `() [] {} <> （） ［］ 【】 「」 《》`. An angle counts only if it touches what it encloses.
 - `trim` returns every label in its place, just as its rule would trim it.
+- The same labels give the same rule, whatever their order and however often each is repeated.
+
+The proofs on cuts and words start from a label's visible characters. Dividing the text into those, so that an accent stays with its letter and an emoji stays whole, is only tested. So are the small functions that say which characters are letters, digits, spaces, separators and brackets, which the claims share with the code. All but the last are tried on every character that Unicode has assigned.
 
 These are only tested, on examples and generated labels:
-- No cut splits a word, a number or a bracketed phrase, and a trimmed label keeps at least one of those.
-- Shared wording is found, each subgroup saves enough, and the labels' order doesn't matter. The grouping is greedy, so it may not be the one that saves the most.
+- The other words and numbers stay whole: initials such as `U.S.A.`, grouped digits such as `12 500`, `1e-5`, `-$5`, `-.5`, other symbols, rarer hyphens, and a phrase that's part of a word, as in `student(s)`. The cuts in odd text are compared with a plain model, in tests/unbroken.tests.
+- Shared wording is found, and each subgroup saves enough. A package that trimmed nothing would satisfy the proofs. The grouping is greedy, so it may not be the one that saves the most.
 - `groups`, `outline` and JSON are right, and no input causes a panic.
 
 10,000 labels take about a third of a second. The time grows with the number of labels times the number of headings, so 100,000 labels with 20,000 headings take half a minute.

@@ -1,4 +1,5 @@
-// The promises for labels that arrive later. They hold for any rule, even one written by hand.
+// The promises that are about more than one call. Those on `apply` hold for any rule, even one
+// written by hand.
 // This file is only here for its proofs, and the package's users can't import it.
 
 import ./inner/grouping { sorted_set }
