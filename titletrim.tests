@@ -141,6 +141,20 @@ test "a subgroup can share just a middle" {
     ]
 }
 
+test "a label that can't give up a middle doesn't cost the others their subgroup" {
+  labels: List<Text> = [
+    "Tea compared directly with milk",
+    "Rain compared directly with snow",
+    "Hm … ice compared directly with fog",
+  ]
+
+  expect trimmed(labels) == [
+    "… compared directly with … ▸ Tea … milk",
+    "… compared directly with … ▸ Rain … snow",
+    "Hm … ice compared directly with fog",
+  ]
+}
+
 test "a subgroup has to save enough" {
   labels: List<Text> = ["Sales a 2020", "Sales b 2020", "Other"]
   expect trimmed(labels, Options { min_saving: 11 })
