@@ -1,17 +1,20 @@
 // Finds the stretches of words that several labels have.
 
+import ./heading { gap }
 import ./wording { Wording }
 
 // The same words are a different stretch in each of these places.
 pub type Place = beginning | middle | ending
 
-// A run of words with the separators on both sides of it, and the labels that have it, in order.
+// A run of words with the separators on both sides of it, and the labels that it could be lifted
+// from, in order.
 pub data Stretch { text: Text, place: Place, labels: List<Size> }
 
 // Returns the stretches that at least `min_labels` of the labels have, which has to be 2 or more.
 // One is left out if it's always part of the same longer one.
 pub fn find(labels: [Wording], min_labels: Size) -> List<Stretch> {
   ids = word_ids(labels)
+  first_gaps = labels.map(label => label.text.bytes.find_bytes(gap) else label.text.size)
   var everywhere = List<Spot>()
   for label, row in ids {
     for word in 0..row.size { everywhere.push(Spot { label, word }) }
@@ -21,13 +24,17 @@ pub fn find(labels: [Wording], min_labels: Size) -> List<Stretch> {
   var pending = split_by_word(everywhere, ids, 0).map(spots => (1, spots))
   var found = List<Stretch>()
   while pending.pop() is some((size, spots)) {
-    var owners = spots.map(spot => spot.label)
-    owners.dedup()
-    if owners.size < min_labels or is_same_word(spots, ids, -1) { continue }
+    if labels_of(spots).size < min_labels or is_same_word(spots, ids, -1) { continue }
     if not is_same_word(spots, ids, size) {
       (text, place) = stretch_at(labels[spots[0].label], spots[0].word, size)
-      owners.shrink_to_fit()  // It has room for every spot, and a word may repeat many times.
-      found.push(Stretch { text, place, labels: owners })
+
+      // A middle can't be lifted from after a gap, since it would be put back in that one.
+      owners = labels_of(spots.filter(spot => {
+        place is not :middle
+          or labels[spot.label].words[spot.word - 1].end <= first_gaps[spot.label]
+      }))
+
+      if owners.size >= min_labels { found.push(Stretch { text, place, labels: owners }) }
     }
 
     for part in take split_by_word(spots, ids, size) { pending.push((size + 1, part)) }
@@ -38,6 +45,10 @@ pub fn find(labels: [Wording], min_labels: Size) -> List<Stretch> {
 
 // One word of one label.
 type Spot { label: Size, word: Size }
+
+fn labels_of(spots: [Spot]) -> List<Size> {
+  spots.chunks_by(spot => spot.label).map(part => part[0].label)
+}
 
 // A word with all that has to match for two labels to share it.
 type Setting { before: Str, word: Str, after: Str, is_first: Bool, is_last: Bool }
