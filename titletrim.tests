@@ -155,6 +155,11 @@ test "a label that can't give up a middle doesn't cost the others their subgroup
   ]
 }
 
+test "a short beginning that runs into a long middle doesn't cost its labels their subgroup" {
+  expect trimmed(["A cardiovascular study", "A second cardiovascular trial", "Other"])
+    == ["… cardiovascular … ▸ A … study", "… cardiovascular … ▸ A second … trial", "Other"]
+}
+
 test "a subgroup has to save enough" {
   labels: List<Text> = ["Sales a 2020", "Sales b 2020", "Other"]
   expect trimmed(labels, Options { min_saving: 11 })
