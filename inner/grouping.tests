@@ -41,16 +41,31 @@ fn stretches_of(label: Wording) -> List<Heading> {
   headings
 }
 
-test "the labels that are left out of subgroups share nothing that's worth a heading" (
-  recipes: Recipes,
-  min_saving: Saving,
-) {
-  texts = texts_of(recipes)
+fn expect_no_subgroup_is_missed(texts: [Text], min_saving: Size) {
   labels = sorted_set(texts).map(text => Wording(text))
   branches = subgroups(labels, 1, Options { min_saving })
   left_out = labels.filter(label => branches.all(branch => branch.heading.shorten(label) is none))
   for stretch in left_out.flat_map(stretches_of) {
     count = left_out.count(label => stretch.shorten(label) is not none)
     if count >= 2 and stretch.saving() > 0 { expect (count - 1) * stretch.saving() < min_saving }
+  }
+}
+
+test "the labels that are left out of subgroups share nothing that's worth a heading" (
+  recipes: Recipes,
+  min_saving: Saving,
+) {
+  expect_no_subgroup_is_missed(texts_of(recipes), min_saving)
+}
+
+test "no pair of short labels misses a subgroup, however their stretches overlap" {
+  var texts = List<Text>(), longest: List<Text> = [""]
+  for _ in 0..4 {
+    longest = longest.flat_map(text => ["a", "b", "cardiovascular"].map(word => "{text} {word}"))
+    texts.extend(longest.map(text => "{text[1..]}"))
+  }
+
+  for at, first in texts {
+    for second in texts[..at] { expect_no_subgroup_is_missed([first, second], 10) }
   }
 }
