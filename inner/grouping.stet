@@ -55,8 +55,17 @@ fn subgroups(labels: [Wording], levels: Size, options: Options) -> List<Branch> 
   min_parent_saving: Size? = if levels > 1 { options.min_saving } else { none }
   var ranking = Ranking(labels, options.lifts_middles, min_parent_saving)
   var branches = List<Branch>()
-  while ranking.next() is some(members) {
-    heading = common.heading_for(members.map(at => labels[at]), options.lifts_middles) else continue
+  while ranking.next() is some(stretch) {
+    members = stretch.labels.map(at => labels[at])
+
+    // They may share more than the stretch. But if a short beginning or ending that they share
+    // overlaps it, the stretch can save more alone.
+    var heading = stretch.heading()
+    if common.heading_for(members, options.lifts_middles) is some(all_shared)
+        and all_shared.saving() >= heading.saving() {
+      heading = all_shared
+    }
+
     if (members.size - 1) * heading.saving() < options.min_saving { continue }
 
     // The rule will give this heading every remaining label that it fits, suggested or not.

@@ -47,8 +47,8 @@ pub fn Ranking.new(labels: [Wording], lifts_middles: Bool, min_parent_saving: Si
 
 pub fn Ranking.take_label(edit self, label: Size) { @is_taken[label] = true }
 
-// Returns two or more labels that share a stretch and haven't been taken.
-pub fn Ranking.next(edit self) -> List<Size>? {
+// Returns a stretch, with two or more labels that share it and haven't been taken.
+pub fn Ranking.next(edit self) -> Stretch? {
   while @queue.pop(is_better) is some(entry) {
     label_count = @recount(entry.stretch)
     if label_count < 2 { continue }
@@ -93,8 +93,11 @@ fn Ranking.recount(edit self, at: Size) -> Size {
   @stretches[at].labels.size
 }
 
-// Returns a stretch's labels, and sees that it isn't suggested again.
-fn Ranking.use_up(edit self, at: Size) -> List<Size> { replace(edit @stretches[at].labels, []) }
+// Returns a stretch, and sees that it isn't suggested again.
+fn Ranking.use_up(edit self, at: Size) -> Stretch {
+  edit stretch = @stretches[at]
+  Stretch { text: stretch.text, place: stretch.place, labels: replace(edit stretch.labels, []) }
+}
 
 fn is_better(a: Entry, b: Entry) -> Bool { (-a.score(), a.stretch) < (-b.score(), b.stretch) }
 

@@ -1,6 +1,6 @@
 // Finds the stretches of words that several labels have.
 
-import ./heading { gap }
+import ./heading { Heading, gap }
 import ./wording { Wording }
 
 // The same words are a different stretch in each of these places.
@@ -9,6 +9,15 @@ pub type Place = beginning | middle | ending
 // A run of words with the separators on both sides of it, and the labels that it could be lifted
 // from, in order.
 pub data Stretch { text: Text, place: Place, labels: List<Size> }
+
+// The heading that lifts this stretch and nothing else.
+pub fn Stretch.heading(self) -> Heading {
+  match @place {
+    :beginning => Heading { start: @text }
+    :middle => Heading { middles: [@text] }
+    :ending => Heading { end: @text }
+  }
+}
 
 // Returns the stretches that at least `min_labels` of the labels have, which has to be 2 or more.
 // One is left out if it's always part of the same longer one.
