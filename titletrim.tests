@@ -1,4 +1,5 @@
 import json
+import random
 
 // Shows a label as its headings and then its short text.
 fn shown(label: Label) -> Text {
@@ -359,4 +360,12 @@ test "a survey of 2,000 columns gets a heading for each question" {
 
   // The wording that all the questions share is lifted first, and each is then a subgroup.
   expect shown(trim(labels).labels[36]) == "… What did you think on visit … ▸ Q7. … 7? - … ▸ room"
+}
+
+test "two long lists that share hundreds of middles are trimmed in good time" {
+  var rng = random.new(1)
+  labels = List.filled_by(2, _ => List.filled_by(4000, _ => "{rng.below(2)}").join(", "))
+  result = trim(labels)
+  expect result.labels.filter_map(label => label.rebuild()) == labels
+  expect result.labels[0].headings[0].middles.size > 10
 }
