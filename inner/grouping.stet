@@ -46,7 +46,7 @@ fn top_branches(labels: [Wording], options: Options) -> List<Branch> {
   heading = common.heading_for(labels, options.lifts_middles)
     else return subgroups(labels, options.subgroup_levels, options)
 
-  shorts = labels.filter_map(label => heading.shorten(label))
+  shorts = labels.map(label => heading.shorten(label) else panic("their own wording fits them"))
   [Branch { heading, branches: subgroups(shorts, options.subgroup_levels, options) }]
 }
 
