@@ -34,6 +34,27 @@ test "an abbreviation isn't cut from its last period" {
     == ["Made in …, 2020 ▸ U.S.A.", "Made in …, 2020 ▸ U.K."]
 }
 
+test "an abbreviation isn't cut at a period, whatever comes next" {
+  (first, second) = each(
+    ("M.Sc.", "M.Ed."),
+    ("B.Tech", "B.Eng"),
+    ("Dr.med.", "Dr.phil."),
+    ("U.S.A.[1]", "U.K.[1]"),
+    ("U.S.'s", "U.K.'s"),
+    ("U.S.-based", "U.S.-born"),
+    ("Dipl.-Ing.", "Dipl.-Kfm."),
+    ("Inc.®", "Ltd.®"),
+  )
+
+  expect trimmed(["Staff: {first}", "Staff: {second}"])
+    == ["Staff: … ▸ {first}", "Staff: … ▸ {second}"]
+}
+
+test "a name keeps its exclamation mark before a colon" {
+  expect trimmed(["Wham!: live", "Yahoo!: live", "Queen: live"])
+    == ["…: live ▸ Wham!", "…: live ▸ Yahoo!", "…: live ▸ Queen"]
+}
+
 test "punctuation alone makes no heading" {
   expect trimmed(["- Why?", "- How?"]) == ["- Why?", "- How?"]
 }
