@@ -129,6 +129,49 @@ test "a word keeps its period when another mark follows it" {
   expect words_of("Acme Inc., 2020") == ["Acme", "Inc.", "2020"]
 }
 
+// Whether no word of the three texts together starts or ends inside the middle one.
+fn stays_whole(before: Str, whole: Str, after: Str, cuts_at_hyphens: Bool) -> Bool {
+  find(before + whole + after, cuts_at_hyphens).any(word => {
+    word.start <= before.size and before.size + whole.size <= word.end
+  })
+}
+
+// What may touch a word: nothing, any ASCII character but a letter or a digit, and some others.
+fn neighbors() -> List<Text> {
+  ascii = List.filled_by(95, at => u8(32 + at))
+  others =
+    ascii.filter(byte => not byte.is_letter() and not byte.is_digit()).map(byte => Char(byte))
+  (others + "’”»®°…–—·、【（\u{a0}".char_list()).map(char => "{char}") + [""]
+}
+
+test "an abbreviation stays whole, whatever punctuation is around it" {
+  word =
+    each("U.S.A.", "e.g.", "Inc.", "Ph.D.", "M.Sc.", "B.Tech", "Dr.rer.nat.", "к.т.н.", "एम.एस.")
+  cuts_at_hyphens = each(false, true)
+  for mark in neighbors() {
+    // A second period makes an ellipsis or a range.
+    if mark == "." { continue }
+    expect stays_whole("x{mark} ", word, mark, cuts_at_hyphens)
+    if mark.is_empty() { continue }
+    for next in [" x", "s", "5", "-5", ".5", "[1]", ", x"] {
+      expect stays_whole(" {mark}", word, mark + next, cuts_at_hyphens)
+    }
+  }
+}
+
+test "a hyphen after an abbreviation or a name is like any other" {
+  (first, second) = (each("U.S.", "M.Sc.", "Dipl.", "Yahoo!"), each("based", "Ing.", "2020"))
+  hyphen = each("-", "\u{2011}")
+  expect words_of(first + hyphen + second) == [first + hyphen + second]
+  expect stays_whole("", first, hyphen + second, cuts_at_hyphens: true)
+}
+
+test "a dotted name is still cut at its periods" {
+  name = each("accel.x", "Accel.X", "host.cpu.0", "Q1.Ab.food", "Q1A.food", "Q.1", "x.mean")
+  expect words_of(name) == name.split('.').map(part => "{part}")
+  expect words_of("How.was.the.food.") == ["How", "was", "the", "food."]
+}
+
 test "a bracketed phrase is one word" {
   expect words_of("Sales (net, in USD) by [a - b]") == ["Sales", "(net, in USD)", "by", "[a - b]"]
   expect words_of("Sad :( song") == ["Sad", ":(", "song"]
