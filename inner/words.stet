@@ -270,19 +270,60 @@ fn Run.is_between_thousands(self) -> Bool {
 }
 
 fn Run.is_inside_word(self, cuts_at_hyphens: Bool) -> Bool {
-  [only] = @cells else return false
   if @before.is_empty() or @after.is_empty() { return false }
-  last = @before.size - 1
-  is_between_letters = has_letter(@before, last) and has_letter(@after, 0)
+  follows_letter = has_letter(@before, @before.size - 1)
 
+  // As in "U.S.-based" and "Yahoo!-owned".
+  if @cells is [first, second] and first.char is '.' | '!' {
+    return follows_letter and is_hyphen(second.char) and not cuts_at_hyphens
+  }
+
+  [only] = @cells else return false
   match only.char {
-    '·' => is_between_letters  // As in the Catalan "col·lecció".
-    // As in "U.S" and "Ph.D.", but not "cpu.user".
-    '.' => is_between_letters
-      and not has_letter(@after, 1)
-      and (not has_letter(@before, last - 1) or @after.get(1)?.char == '.')
+    '·' => follows_letter and has_letter(@after, 0)  // As in the Catalan "col·lecció".
+    '.' => follows_letter and @is_abbreviation_period()
     else => is_hyphen(only.char) and not cuts_at_hyphens
   }
+}
+
+// No abbreviation with periods in it is much longer than "Dr.rer.nat.". A longer one is taken for a
+// dotted name, such as the column "How.was.the.food.".
+const longest_abbreviation = 12
+
+// Whether a period that follows a letter belongs to an abbreviation, unlike the one in "cpu.user".
+fn Run.is_abbreviation_period(self) -> Bool {
+  // As in "U.S.A.[1]" and "Inc.'s", but not "Fig.5".
+  if not has_letter(@after, 0) { return not has_digit(@after, 0) }
+
+  // As in "e.g" and "Ph.D.".
+  if not has_letter(@after, 1)
+      and (not has_letter(@before, @before.size - 2) or @after.get(1)?.char == '.') {
+    return true
+  }
+
+  // The rest of the dotted name, on each side of this period.
+  var left = 0, right = 0
+  while left <= longest_abbreviation and is_in_dotted_name(@before, @before.size - left - 1) {
+    left += 1
+  }
+
+  while right <= longest_abbreviation and is_in_dotted_name(@after, right) { right += 1 }
+
+  // As in "B.Tech" and "Dr.med.".
+  are_initials(@before.last_items(left))
+    or (left + 1 + right <= longest_abbreviation and @after.get(right - 1)?.char == '.')
+}
+
+fn is_in_dotted_name(cells: [Cell], at: Int) -> Bool {
+  own = if cells.get(at)?.char == '.' { at - 1 } else { at }
+  has_letter(cells, own) or has_digit(cells, own)
+}
+
+// Whether these are single capitals with periods between them.
+fn are_initials(cells: [Cell]) -> Bool {
+  cells
+    .split_where(cell => cell.char == '.')
+    .all(part => { part is [only] and unicode.is_upper(only.char) })
 }
 
 // Counts the marks at the run's end that begin the next word, as in "x=-5" or "about .NET".
@@ -302,16 +343,23 @@ fn Run.marks_of_previous_word(self, end: Int) -> Int {
   if left.char is '<' | '>' and marks[0].char == '=' { return 1 }
 
   // A label's closing question mark can go in a heading, but a period may be an abbreviation's,
-  // whether it closes the label or comes before another mark, as in "U.S.A., 2020".
-  period_size = if marks.size > 1 and marks[0].char == '.' and marks[1].char != '.' { 1 } else { 0 }
+  // whether it closes the label or comes before another mark, as in "U.S.A., 2020". A name keeps
+  // its mark in the same way, as in "Wham!: live".
+  has_own_mark = @cells is [first, next, ..] and match first.char {
+    '.' => next.char != '.'
+    '!' | '?' => next.char is ',' | ':' | ';' or is_dash(next.char)
+    else => false
+  }
+
+  own_size = if has_own_mark { 1 } else { 0 }
   if space is none {
     is_closing_period = @after.is_empty() and marks.all(cell => cell.char is '.' | '…')
-    return if is_closing_period { marks.size } else { period_size }
+    return if is_closing_period { marks.size } else { own_size }
   }
 
   ends_sentence = marks.all(cell => cell.char is '.' | '…' | '!' | '?')
   has_other_marks = @cells[marks.size..end].any(cell => cell.kind is :mark)
-  if ends_sentence or has_other_marks { marks.size } else { period_size }
+  if ends_sentence or has_other_marks { marks.size } else { own_size }
 }
 
 // Counts the marks at the run's end that could be the minus sign and decimal point of a number.

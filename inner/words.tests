@@ -123,8 +123,9 @@ test "a label's closing question mark is a separator, and its period isn't" {
 }
 
 test "a word keeps its period when another mark follows it" {
-  separator = each(", ", ": ", "; ", "/", "_", "-", "—", "|")
+  separator = each(", ", ": ", "; ", "/", "_", "—", "|")
   expect words_of("U.S.A.{separator}Canada") == ["U.S.A.", "Canada"]
+  expect words_of("U.S.A.-Canada", cuts_at_hyphens: true) == ["U.S.A.", "Canada"]
   expect words_of("Born in the U.S.A.?") == ["Born", "in", "the", "U.S.A."]
   expect words_of("Acme Inc., 2020") == ["Acme", "Inc.", "2020"]
 }
