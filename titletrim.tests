@@ -29,6 +29,22 @@ test "shared letters and digits aren't shared wording" {
   expect trimmed(["Preview", "Prepare"]) == ["Preview", "Prepare"]
 }
 
+test "a number isn't cut from its exponent, its fraction, its sign or its first digits" {
+  (first, second) = each(
+    ("1.e-5", "1.e-6"),
+    ("5.e3", "6.e3"),
+    ("1 1/2", "1 3/4"),
+    ("1 ½", "1 ¾"),
+    ("-½", "-¼"),
+    ("-US$5", "-US$7"),
+    ("R1\u{a0}000", "R1\u{a0}500"),
+    ("3.141\u{202f}59", "3.141\u{202f}60"),
+    ("３・１４", "３・１５"),
+  )
+
+  expect trimmed(["size={first}", "size={second}"]) == ["size=… ▸ {first}", "size=… ▸ {second}"]
+}
+
 test "an abbreviation isn't cut from its last period" {
   expect trimmed(["Made in U.S.A., 2020", "Made in U.K., 2020"])
     == ["Made in …, 2020 ▸ U.S.A.", "Made in …, 2020 ▸ U.K."]
