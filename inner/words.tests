@@ -64,12 +64,41 @@ test "a number is one word, even where hyphens separate" {
   expect words_of("x={number};y", cuts_at_hyphens) == ["x", number, "y"]
 }
 
+// Every way to put one text of each list together, in order.
+fn combinations(lists: [List<Text>]) -> List<Text> {
+  var texts: List<Text> = [""]
+  for list in lists {
+    texts = texts.flat_map(text => list.map(part => text + part))
+  }
+
+  texts
+}
+
+test "a number is one word, however its sign, digits, fraction and exponent are combined" {
+  signs: List<Text> = ["", "-", "–", "−", "+"]
+  wholes: List<Text> = ["5", "1,000", "12 500", "1\u{a0}00\u{a0}000", "1'000", "٥"]
+  decimals: List<Text> = ["", ".5", ",5", "·5", "・5", ".141\u{2009}59"]
+  exponents: List<Text> = ["e3", "e-3", "E+3", "e−3"]
+  numbers = combinations([signs, ["", "$", "US$", "R$"], wholes, decimals])
+    + combinations([signs, wholes, decimals + ["."], exponents])
+    + combinations([signs, ["", "1 ", "12\u{a0}", "1-"], ["1/2", "11/16", "1\u{2044}2", "½"]])
+    + combinations([signs, ["∞", "²", "Ⅳ", "R1\u{202f}000"]])
+
+  before = each("", "at ", "x=", "x:", "x: ")
+  cuts_at_hyphens = each(false, true)
+  for number in numbers {
+    expect words_of("{before}{number} now", cuts_at_hyphens).last_items(2) == [number, "now"]
+  }
+}
+
 test "a comparison doesn't lose its number's sign or point" {
   expect words_of("p<.05 r<-.3", each(false, true)) == ["p<.05", "r<-.3"]
+  expect words_of("x=-inf y=-π", each(false, true)) == ["x", "-inf", "y", "-π"]
 }
 
 test "numbers that are only neighbors are separate words" {
   expect words_of("2020 100, 7 12; Q1 100 or 1 2000").size == 9
+  expect words_of("2020 1/2, Q1 1/2, 1 12/03/2020, 1.east, 1.e").size == 10
   expect words_of("Fig.5") == ["Fig", "5"]
   expect words_of("10..20") == ["10", "20"]
 }
