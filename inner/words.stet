@@ -250,23 +250,70 @@ fn Run.is_inside_number(self) -> Bool {
   if @sign_size() == @cells.size and not is_letter(left.char) { return true }
 
   [only] = @cells else return false
-  if not has_digit(@after, 0) { return false }
-  if is_dash(only.char) and left.char is 'e' | 'E' { return has_digit(@before, @before.size - 2) }
-  if only.char == '_' or unicode.category(only.char) is :space_separator {
-    return @is_between_thousands()
+  if is_dash(only.char) and left.char is 'e' | 'E' {
+    // The digits before an exponent may end with their point, as in "1.e-5".
+    mantissa_end = @before.size - if @before.get(@before.size - 2)?.char == '.' { 3 } else { 2 }
+    return has_digit(@before, mantissa_end) and has_digit(@after, 0)
   }
 
-  is_digit(left.char) and only.char is ',' | ':' | '/' | '，' | '：' | '\u{ff0f}' | '·' | '،'
+  if not is_digit(left.char) { return false }
+  if has_digit(@after, 0) and is_digit_separator(only.char) { return true }
+  if only.char == '.' { return starts_with_exponent(@after) }
+  if only.char == '_' {
+    return ends_with_group(@before) and starts_with_thousands(@after)
+  }
+
+  unicode.category(only.char) is :space_separator
+    and ends_with_group(@before)
+    and (starts_with_thousands(@after) or starts_with_fraction(@after))
 }
 
-// Whether the digits around the run are grouped as in "12 500".
-fn Run.is_between_thousands(self) -> Bool {
+// The spaces here are the no-break and thin ones, which are made for grouping digits.
+fn is_digit_separator(char: Char) -> Bool {
+  char is ',' | ':' | '/' | '，' | '：' | '\u{ff0f}' | '·' | '・' | '،'
+    or char is '\u{a0}' | '\u{2007}' | '\u{2009}' | '\u{202f}'
+}
+
+// Whether the last word is 1 to 3 digits, as before the space in "12 500" and "1 1/2".
+fn ends_with_group(cells: [Cell]) -> Bool {
   var size = 0
-  while size <= 3 and has_digit(@before, @before.size - size - 1) { size += 1 }
-  1 <= size <= 3
-    and not has_letter(@before, @before.size - size - 1)
-    and [0, 1, 2].all(at => has_digit(@after, at))
-    and not has_digit(@after, 3)
+  while size <= 3 and has_digit(cells, cells.size - size - 1) { size += 1 }
+  1 <= size <= 3 and not has_letter(cells, cells.size - size - 1)
+}
+
+fn starts_with_thousands(cells: [Cell]) -> Bool { digits_from(cells, 0) == 3 }
+
+// As in "½" and "11/16", but not the date "12/03/2020".
+fn starts_with_fraction(cells: [Cell]) -> Bool {
+  if cells.first() is some(first) and first.char is '¼'..='¾' | '⅐'..='⅞' { return true }
+  slash = digits_from(cells, 0)
+  end = slash + 1 + digits_from(cells, slash + 1)
+  0 < slash < end - 1 and cells[slash].char is '/' | '\u{2044}' and cells.get(end)?.char != '/'
+}
+
+fn starts_with_exponent(cells: [Cell]) -> Bool {
+  [letter, next, ..] = cells else return false
+  is_signed = next.char is '+' | '−' or is_dash(next.char)
+  letter.char is 'e' | 'E' and has_digit(cells, if is_signed { 2 } else { 1 })
+}
+
+// Whether a sign could go before these, as in "-5", "-½", "-∞", "-$5" and "-US$5".
+fn starts_with_amount(cells: [Cell]) -> Bool {
+  first = cells.first() else return false
+  if unicode.category(first.char) is :decimal_number | :letter_number | :other_number {
+    return true
+  }
+
+  if first.char == '∞' { return true }
+  cells.first_items(3).first_where(cell => not unicode.is_upper(cell.char)) is some(symbol)
+    and unicode.category(symbol.char) is :currency_symbol
+}
+
+// Counts the digits in a row that start here.
+fn digits_from(cells: [Cell], from: Int) -> Int {
+  var size = 0
+  while has_digit(cells, from + size) { size += 1 }
+  size
 }
 
 fn Run.is_inside_word(self, cuts_at_hyphens: Bool) -> Bool {
@@ -364,8 +411,11 @@ fn Run.marks_of_previous_word(self, end: Int) -> Int {
 
 // Counts the marks at the run's end that could be the minus sign and decimal point of a number.
 fn Run.sign_size(self) -> Int {
-  first = @after.first() else return 0
-  if not is_digit(first.char) and unicode.category(first.char) is not :currency_symbol { return 0 }
+  if not starts_with_amount(@after) {
+    // Just after "=" or ":", a dash is a sign whatever follows it, as in "x=-inf".
+    is_sign = @cells is [.., first, last] and first.char is '=' | ':' and is_dash(last.char)
+    return if is_sign { 1 } else { 0 }
+  }
 
   var size = 0
   if @cells.last()?.char == '.' and @cells.get(@cells.size - 2)?.char != '.' { size += 1 }
