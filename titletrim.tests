@@ -29,6 +29,17 @@ test "shared letters and digits aren't shared wording" {
   expect trimmed(["Preview", "Prepare"]) == ["Preview", "Prepare"]
 }
 
+test "a phrase in angle brackets isn't cut, if they're wide or it holds an arrow" {
+  (first, second) = each(
+    ("＜重要 会議＞", "＜重要 休日＞"),
+    ("≪新作 映画≫", "≪新作 音楽≫"),
+    ("<a -> b>", "<a -> c>"),
+    ("<a <= b>", "<c <= b>"),
+  )
+
+  expect trimmed(["Notes {first}", "Notes {second}"]) == ["Notes … ▸ {first}", "Notes … ▸ {second}"]
+}
+
 test "a number isn't cut from its exponent, its fraction, its sign or its first digits" {
   (first, second) = each(
     ("1.e-5", "1.e-6"),
