@@ -2,8 +2,13 @@
 
 part of brackets
 
-// Whether a cut just before this character would fall inside a bracketed phrase.
+// Whether a cut just before this character would fall inside a bracketed phrase, whether or not the
+// angles in arrows and comparisons are read as brackets.
 pub spec fn is_in_phrase(chars: [Char], at: Int) -> Bool {
+  is_in_balanced(chars, at) or is_in_balanced(without_arrows(chars), at)
+}
+
+spec fn is_in_balanced(chars: [Char], at: Int) -> Bool {
   any open in 0..at {
     any close in at..chars.size {
       is_phrase(chars, :all, open, close)
@@ -15,7 +20,9 @@ pub spec fn is_in_phrase(chars: [Char], at: Int) -> Bool {
 // The brackets that count: those of every kind but angles, or one opener and its closer.
 type Counted = all | only(Char)
 
-const common_openers: [Char; 9] = ['(', '[', '{', '<', '（', '［', '【', '「', '《']
+const common_openers: [Char; 12] = [
+  '(', '[', '{', '<', '（', '［', '【', '「', '《', '＜', '﹤', '≪',
+]
 
 spec fn closer_of(opener: Char) -> Char {
   match opener {
@@ -27,7 +34,10 @@ spec fn closer_of(opener: Char) -> Char {
     '［' => '］'
     '【' => '】'
     '「' => '」'
-    else => '》'
+    '《' => '》'
+    '＜' => '＞'
+    '﹤' => '﹥'
+    else => '≫'
   }
 }
 
@@ -54,8 +64,8 @@ spec fn depth(chars: [Char], counted: Counted, end: Int) -> Int {
 spec fn change_at(chars: [Char], counted: Counted, at: Int) -> Int {
   if not (0 <= at < chars.size) { return 0 }
   char = chars[at]
-  if char == '<' and (at + 1 == chars.size or chars[at + 1].is_space()) { return 0 }
-  if char == '>' and (at == 0 or chars[at - 1].is_space()) { return 0 }
+  if is_left_angle(char) and (at + 1 == chars.size or chars[at + 1].is_space()) { return 0 }
+  if is_right_angle(char) and (at == 0 or chars[at - 1].is_space()) { return 0 }
   match counted {
     :all => if is_opener(char) { 1 } else if is_closer(char) { -1 } else { 0 }
     :only(opener) => if char == opener { 1 } else if char == closer_of(opener) { -1 } else { 0 }
@@ -63,11 +73,11 @@ spec fn change_at(chars: [Char], counted: Counted, at: Int) -> Int {
 }
 
 pub spec fn may_open(char: Char) -> Bool {
-  char == '<' or unicode.category(char) is :open_punctuation
+  is_left_angle(char) or unicode.category(char) is :open_punctuation
 }
 
 pub spec fn may_close(char: Char) -> Bool {
-  char == '>' or unicode.category(char) is :close_punctuation
+  is_right_angle(char) or unicode.category(char) is :close_punctuation
 }
 
 pub spec fn are_brackets(chars: [Char], pairs: [Pair]) -> Bool {
@@ -110,9 +120,10 @@ spec fn has_unclosed(stack: [Size], chars: [Char], counted: Counted, end: Int) -
 
 // The code's way of finding an opener agrees with `closer_of`.
 proof fn partners_are_found(char: Char) {
-  claim every opener in common_openers { is_opener(opener) or opener == '<' }
+  claim every opener in common_openers { is_opener(opener) or is_left_angle(opener) }
   claim every opener in common_openers {
-    (char == closer_of(opener)) == ((is_closer(char) or char == '>') and opener_of(char) == opener)
+    (char == closer_of(opener))
+      == ((is_closer(char) or is_right_angle(char)) and opener_of(char) == opener)
   }
 }
 
@@ -123,4 +134,6 @@ pub proof fn phrases_are_recognized() {
   claim is_in_phrase(['(', ']', ')'], 2)
   claim is_in_phrase(['[', ' ', ')'], 1)
   claim is_in_phrase(['<', 'a', '>'], 1)
+  claim is_in_phrase(['＜', 'a', '＞'], 1)
+  claim is_in_phrase(['<', 'a', '-', '>', 'b', '>'], 5)
 }

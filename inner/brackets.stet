@@ -101,6 +101,24 @@ fn is_opener(char: Char) -> Bool {
 
 pub fn is_closer(char: Char) -> Bool { unicode.category(char) is :close_punctuation }
 
+// Unicode counts these as signs for "less than" and "greater than", but they're used as brackets
+// too.
+fn is_left_angle(char: Char) -> Bool { char is '<' | '＜' | '﹤' | '≪' }
+fn is_right_angle(char: Char) -> Bool { char is '>' | '＞' | '﹥' | '≫' }
+
+// Puts a plain symbol in place of the angle in each "->", "=>", ">=", "<-" and "<=".
+fn without_arrows(chars: [Char]) -> List<Char> {
+  List.filled_by(chars.size, at => if is_in_arrow(chars, at) { '~' } else { chars[at] })
+}
+
+fn is_in_arrow(chars: [Char], at: Size) -> Bool {
+  match chars[at] {
+    '<' => chars.get(at + 1) is some('-' | '=')
+    '>' => chars.get(at - 1) is some('-' | '=') or chars.get(at + 1) == '='
+    else => false
+  }
+}
+
 fn is_visible(char: Char?) -> Bool { char is some(found) and not found.is_space() }
 
 // Unicode puts an opener one or two places before its closer.

@@ -35,6 +35,22 @@ test "an angle bracket has to touch what it encloses on both sides" {
   expect phrases_of(each("a < b c> d", "a <b c > d", "a <", "> a")).is_empty()
 }
 
+test "angle brackets enclose their phrase, whatever arrows and comparisons are in it" {
+  (left, right) = each(("<", ">"), ("＜", "＞"), ("﹤", "﹥"), ("≪", "≫"))
+  parts: List<Text> = [" ", "->", " => ", "<-", " <= ", ">=", " --> ", "<b>", " < ", " > "]
+  for first in parts {
+    for second in parts {
+      phrase = "{left}a{first}b{second}c{right}"
+      expect phrases_of("x {phrase} y") == [phrase]
+    }
+  }
+}
+
+test "angles that only look like an arrow's still make a phrase" {
+  phrase = each("<!-- a b -->", "<-a b>", "<x <!-- a --> y>")
+  expect phrases_of("x {phrase}=y") == [phrase]
+}
+
 test "every closer in Unicode ends a phrase" {
   for code in 0..=0x10ffff {
     closer = Char.of(u32(code)) else continue
