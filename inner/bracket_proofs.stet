@@ -127,6 +127,35 @@ proof fn partners_are_found(char: Char) {
   }
 }
 
+spec fn is_counted(opener: Char) -> Bool { common_openers.has(opener) }
+
+proof fn depth_follows_brackets(chars: [Char], at: Size) {
+  require at < chars.size
+  claim not (opens_at(chars, at) and closes_at(chars, at))
+  claim every opener: Char {
+    if is_counted(opener) {
+      change_at(chars, :only(opener), at)
+        == if opens_at(chars, at) and chars[at] == opener {
+          1
+        } else if closes_at(chars, at) and opener_of(chars[at]) == opener {
+          -1
+        } else {
+          0
+        }
+    }
+  }
+
+  partners_are_found(chars[at])
+}
+
+proof fn only_loses_brackets(chars: [Char], plain: [Char], pairs: [Pair]) {
+  require plain.size == chars.size, are_brackets(plain, pairs)
+  require every at, char in plain { char == chars[at] or char == '~' }
+  claim are_brackets(chars, pairs)
+
+  prove not may_open('~') and not may_close('~')
+}
+
 proof fn none_opens_and_closes(char: Char) { claim not (may_open(char) and may_close(char)) }
 
 // A definition that found no phrases would make the claims empty, so here are some that it finds.
@@ -136,4 +165,7 @@ pub proof fn phrases_are_recognized() {
   claim is_in_phrase(['<', 'a', '>'], 1)
   claim is_in_phrase(['＜', 'a', '＞'], 1)
   claim is_in_phrase(['<', 'a', '-', '>', 'b', '>'], 5)
+
+  prove without_arrows(['<', 'a', '-', '>', 'b', '>']) == ['<', 'a', '-', '~', 'b', '>']
+  prove is_phrase(['<', 'a', '-', '~', 'b', '>'], :only('<'), 0, 5)
 }

@@ -10,14 +10,18 @@ pub data Pair { open: Size, close: Size }
 // Returns the outermost phrases, in order. A bracket with no partner makes no phrase.
 //
 // Brackets are paired twice: with their own kind, and with any kind, as in the interval "[0, 10)".
-// What either way encloses is kept whole, since a wrong guess then only costs some trimming.
+// Angles are also paired without those that may be in an arrow, as in "<a -> b>". What any of these
+// ways encloses is kept whole, since a wrong guess then only costs some trimming.
 pub fn find(chars: [Char]) -> List<Pair> {
   claim are_brackets(chars, result) and are_apart(result)
   claim every at in 0..chars.size {
     if is_in_phrase(chars, at) { encloses(result, at) }
   }
 
-  var pairs = pairs_of_one_kind(chars) + pairs_of_any_kind(chars)
+  plain = without_arrows(chars)
+  outside_arrows = pairs_of(plain)
+  proof only_loses_brackets(chars, plain, outside_arrows)
+  var pairs = pairs_of(chars) + outside_arrows
   prove every at in 0..chars.size {
     if is_in_phrase(chars, at) { encloses(pairs, at) }
   }
@@ -48,6 +52,15 @@ pub fn find(chars: [Char]) -> List<Pair> {
   outermost
 }
 
+fn pairs_of(chars: [Char]) -> List<Pair> {
+  claim are_brackets(chars, result)
+  claim every at in 0..chars.size {
+    if is_in_balanced(chars, at) { encloses(result, at) }
+  }
+
+  pairs_of_one_kind(chars) + pairs_of_any_kind(chars)
+}
+
 fn pairs_of_one_kind(chars: [Char]) -> List<Pair> {
   claim are_brackets(chars, result)
   claim every opener in common_openers { has_phrases(result, chars, :only(opener), chars.size) }
@@ -59,23 +72,35 @@ fn pairs_of_one_kind(chars: [Char]) -> List<Pair> {
       every open in stack { open < at and may_open(chars[open]) }
     }
 
-    invariant every opener in common_openers { has_phrases(pairs, chars, :only(opener), at) }
-    invariant every opener in common_openers {
-      has_unclosed(unclosed.get(opener) else [], chars, :only(opener), at)
+    invariant every opener: Char {
+      if is_counted(opener) { has_phrases(pairs, chars, :only(opener), at) }
     }
 
-    proof partners_are_found(char)
+    invariant every opener: Char {
+      if is_counted(opener) {
+        has_unclosed(unclosed.get(opener) else [], chars, :only(opener), at)
+      }
+    }
 
-    // An angle bracket touches what it encloses, unlike the signs in "a < b" and "Home > News".
-    if is_opener(char) or (char == '<' and is_visible(chars.get(at + 1))) {
+    proof depth_follows_brackets(chars, at)
+    if opens_at(chars, at) {
       unclosed.get_or_insert(char, []).push(at)
-    } else if is_closer(char) or (char == '>' and is_visible(chars.get(at - 1))) {
+    } else if closes_at(chars, at) {
       edit openers = unclosed.get(opener_of(char)) else continue
       if openers.pop() is some(open) { pairs.push(Pair { open, close: at }) }
     }
   }
 
   pairs
+}
+
+// An angle bracket touches what it encloses, unlike the signs in "a < b" and "Home > News".
+fn opens_at(chars: [Char], at: Size) -> Bool {
+  is_opener(chars[at]) or (is_left_angle(chars[at]) and is_visible(chars.get(at + 1)))
+}
+
+fn closes_at(chars: [Char], at: Size) -> Bool {
+  is_closer(chars[at]) or (is_right_angle(chars[at]) and is_visible(chars.get(at - 1)))
 }
 
 fn pairs_of_any_kind(chars: [Char]) -> List<Pair> {
@@ -108,7 +133,17 @@ fn is_right_angle(char: Char) -> Bool { char is '>' | '＞' | '﹥' | '≫' }
 
 // Puts a plain symbol in place of the angle in each "->", "=>", ">=", "<-" and "<=".
 fn without_arrows(chars: [Char]) -> List<Char> {
-  List.filled_by(chars.size, at => if is_in_arrow(chars, at) { '~' } else { chars[at] })
+  claim result.size == chars.size
+  claim every at, char in result {
+    char == if is_in_arrow(chars, at) { '~' } else { chars[at] }
+  }
+
+  var plain = copy chars
+  for at in 0..chars.size {
+    if is_in_arrow(chars, at) { plain[at] = '~' }
+  }
+
+  plain
 }
 
 fn is_in_arrow(chars: [Char], at: Size) -> Bool {
@@ -124,7 +159,7 @@ fn is_visible(char: Char?) -> Bool { char is some(found) and not found.is_space(
 // Unicode puts an opener one or two places before its closer.
 fn opener_of(closer: Char) -> Char {
   previous = char_before(closer)
-  if is_opener(previous) { previous } else { char_before(previous) }
+  if is_opener(previous) or is_left_angle(previous) { previous } else { char_before(previous) }
 }
 
 fn char_before(char: Char) -> Char {
