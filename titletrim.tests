@@ -94,6 +94,11 @@ test "every label keeps a word" {
     == ["… - My Docs ▸ New", "… - My Docs ▸ New - Old"]
 }
 
+test "a closing quotation mark isn't left as all that there is of a label" {
+  expect trimmed([`Play "Who are you?" - YouTube`, `Play "Who are you?" live - YouTube`])
+    == [`Play "Who are … - YouTube ▸ you?"`, `Play "Who are … - YouTube ▸ you?" live`]
+}
+
 test "a label keeps a word where the shared beginning touches the shared ending" {
   expect trimmed(["Q1[the food]", "Q1[2][the food]"]) == ["…[the food] ▸ Q1", "…[the food] ▸ Q1[2]"]
   expect trimmed(["Question[a]", "Question[2][a]"]) == ["Question… ▸ [a]", "Question… ▸ [2][a]"]
