@@ -202,6 +202,32 @@ test "a dotted name is still cut at its periods" {
   expect words_of("How.was.the.food.") == ["How", "was", "the", "food."]
 }
 
+test "a quotation mark is part of the word that it touches, whatever marks come between" {
+  (open, close) = each(
+    (`"`, `"`),
+    ("'", "'"),
+    ("“", "”"),
+    ("„", "“"),
+    ("‘", "’"),
+    ("«", "»"),
+    ("»", "«"),
+    ("‹", "›"),
+    ("“‘", "’”"),
+  )
+
+  marks: List<Text> = ["", ".", ",", "?", "!", "…", ":", ";", "/", "-", "—", "？", "。"]
+  for quoted in combinations([["why", "2020", "(a b)"], marks, marks]) {
+    for after in ["", " now", ", now", " - now"] {
+      expect words_of("say {open}{quoted}{close}{after}")
+        .all(word => { word.chars.any(char => is_letter(char) or is_digit(char)) })
+    }
+  }
+}
+
+test "a mark before an opening quotation mark still separates words" {
+  expect words_of(`code="200",unit="$",who:“me”`) == ["code", `"200"`, "unit", `"$"`, "who", "“me”"]
+}
+
 test "a bracketed phrase is one word" {
   expect words_of("Sales (net, in USD) by [a - b]") == ["Sales", "(net, in USD)", "by", "[a - b]"]
   expect words_of("Sad :( song") == ["Sad", ":(", "song"]
