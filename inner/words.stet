@@ -238,7 +238,10 @@ fn Run.separator(self, cuts_at_hyphens: Bool) -> (Int, Int) {
     if begins_number(@char_before_last(), mark.char, right.char) { result.1 < @cells.size }
   }
 
-  if @is_inside_number() or @is_inside_word(cuts_at_hyphens) { return (0, 0) }
+  if @is_inside_number() or @is_inside_word(cuts_at_hyphens) or @is_before_closing_quote() {
+    return (0, 0)
+  }
+
   end = @cells.size - @marks_of_next_word()
   (@marks_of_previous_word(end), end)
 }
@@ -371,6 +374,17 @@ fn are_initials(cells: [Cell]) -> Bool {
   cells
     .split_where(cell => cell.char == '.')
     .all(part => { part is [only] and unicode.is_upper(only.char) })
+}
+
+// As in "“Why?”", where the quotation mark would otherwise pass for a word of its own.
+fn Run.is_before_closing_quote(self) -> Bool {
+  if @before.is_empty() or @cells.any(cell => cell.kind is :space) { return false }
+  size = @after.find_where(cell => not is_quote(cell.char)) else @after.size
+  size > 0 and @after.get(size)?.kind != :word
+}
+
+fn is_quote(char: Char) -> Bool {
+  char is '"' | '\'' or unicode.category(char) is :initial_punctuation | :final_punctuation
 }
 
 // Counts the marks at the run's end that begin the next word, as in "x=-5" or "about .NET".
