@@ -356,6 +356,12 @@ test "a heading whose labels are all in subgroups still has a group" {
   expect result.outline() == "Q1 …\n  Breakfast: …\n    a\n    b\n  Reception: …\n    a\n    b\n"
 }
 
+test "a line break in a label doesn't start a line of the outline" {
+  result = trim(["How happy are you?\r\nFood", "How happy are you?\r\nRoom\n(1-5)", "Age"])
+  expect result.outline().lines() == ["Age", "How happy are you?↵…", "  Food", "  Room↵(1-5)"]
+  expect result.labels[1].short == "Room\n(1-5)"
+}
+
 test "an added label joins its group, and the others stay as they were" {
   var result = trim(tabs)
   result.add("Reading list for May - Google Docs")
