@@ -297,6 +297,27 @@ test "each label is in one group, which comes after its parent" (sample: Sample)
   }
 }
 
+// The characters that Unicode says must end a line.
+const line_breaks = "\n\u{b}\u{c}\r\u{85}\u{2028}\u{2029}"
+
+test "the outline has a line for each heading and each label, at its depth" (
+  sample: Sample,
+  pick: u8,
+) {
+  line_break = line_breaks.char_list()[Int(pick) % line_breaks.char_count()]
+  texts = sample.texts().map(text => text.replace(" | ", "{line_break}"))
+  result = trim(texts, sample.options())
+
+  var expected = List<Text>()
+  for group in result.groups() {
+    indent = "  ".repeat(group.headings.size)
+    if group.headings.last() is some(heading) { expected.push("{indent[2..]}{heading}") }
+    for at in group.positions { expected.push(indent + result.labels[at].short) }
+  }
+
+  expect result.outline() == expected.map(line => line.replace("{line_break}", "↵") + "\n").join("")
+}
+
 test "a saved rule trims as it did before" (sample: Sample) {
   result = trim(sample.texts(), sample.options())
   loaded = json.decode<Rule>(json.encode_deep(result.rule))
