@@ -77,14 +77,26 @@ pub fn Trimmed.groups(self) -> List<Group> {
   numbered.entry_list().sorted_by(entry => entry.key).map(entry => entry.value)
 }
 
-// Shows each heading and short label on a line, indented under its headings.
+// Shows each heading and short label on a line, indented under its headings. A line break in one is
+// shown as "↵".
 pub fn Trimmed.outline(self) -> Text {
   var text = ""
   for group in @groups() {
     depth = group.headings.size
-    if group.headings.last() is some(last) { text.add("{"  ".repeat(depth - 1)}{last}\n") }
-    for at in group.positions { text.add("{"  ".repeat(depth)}{@labels[at].short}\n") }
+    if group.headings.last() is some(last) { text.add(outline_line(depth - 1, "{last}")) }
+    for at in group.positions { text.add(outline_line(depth, @labels[at].short)) }
   }
 
   text
+}
+
+fn outline_line(depth: Size, text: Str) -> Text {
+  var line = "  ".repeat(depth)
+  for char in text.replace("\r\n", "\n").chars {
+    line.push_char(
+      if char is '\n'..='\r' | '\u{85}' | '\u{2028}' | '\u{2029}' { '↵' } else { char }
+    )
+  }
+
+  line + "\n"
 }
