@@ -56,6 +56,11 @@ test "a number isn't cut from its exponent, its fraction, its sign or its first 
   expect trimmed(["size={first}", "size={second}"]) == ["size=… ▸ {first}", "size=… ▸ {second}"]
 }
 
+test "a number isn't cut after the Arabic number sign" {
+  expect trimmed(["n \u{600}١,٠٠٠", "n \u{600}١,٥٠٠"])
+    == ["n … ▸ \u{600}١,٠٠٠", "n … ▸ \u{600}١,٥٠٠"]
+}
+
 test "an abbreviation isn't cut from its last period" {
   expect trimmed(["Made in U.S.A., 2020", "Made in U.K., 2020"])
     == ["Made in …, 2020 ▸ U.S.A.", "Made in …, 2020 ▸ U.K."]
