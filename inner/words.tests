@@ -266,3 +266,11 @@ test "every character in Unicode is a space, one of the marks, or part of a word
     expect (kind_of(char) is :mark) == (category == "Pd" or marks.has(char))
   }
 }
+
+test "no formatting character hides the digit or the bracket after it" {
+  for code in 0..=0x10ffff {
+    char = Char.of(u32(code)) else continue
+    if unicode.category(char) is not :format { continue }
+    for whole in ["1,5", "1 500", "(a b)"] { expect words_of("{char}{whole}").size == 1 }
+  }
+}
