@@ -43,7 +43,7 @@ fn is_hyphen(char: Char) -> Bool {
 
 type Kind = word | space | mark
 
-// One character as a person sees it, such as a letter with its accents. `char` is its first part.
+// One character as a person sees it, such as a letter with its accents. `char` is its main part.
 pub type Cell { start: Size, char: Char, kind: Kind, begins_word: Bool = false }
 
 // Returns the words of a label, in order.
@@ -113,7 +113,9 @@ pub fn cells_of(text: Str) -> List<Cell> {
   for grapheme in unicode.graphemes(text) {
     invariant start + _rest.rest.size == text.size and are_laid_out(cells, start)
 
-    char = grapheme.chars.first() else panic("a grapheme is never empty")
+    // A sign such as the Arabic U+0600 is joined to the digit after it, which it mustn't hide.
+    first = grapheme.chars.first() else panic("a grapheme is never empty")
+    char = grapheme.chars.first_where(part => unicode.category(part) is not :format) else first
 
     // An invisible character, such as a soft hyphen, goes with whatever is before it. That way it
     // neither splits a word nor passes for one.

@@ -48,7 +48,9 @@ pub fn edges(text: Str, cuts_at_hyphens: Bool) -> List<Int> {
   var shapes: List<u8> = [' '], offsets: List<Int> = [0], offset = 0
   for grapheme in unicode.graphemes(text) {
     if not grapheme.chars.all(unicode.is_default_ignorable) {
-      shapes.push(shape_of(grapheme.char_list()[0]))
+      parts = grapheme.char_list()
+      main_part = parts.find_where(part => unicode.category(part).label != "Cf") else 0
+      shapes.push(shape_of(parts[main_part]))
       offsets.push(offset)
     }
 
