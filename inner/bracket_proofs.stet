@@ -152,8 +152,6 @@ proof fn only_loses_brackets(chars: [Char], plain: [Char], pairs: [Pair]) {
   require plain.size == chars.size, are_brackets(plain, pairs)
   require every at, char in plain { char == chars[at] or char == '~' }
   claim are_brackets(chars, pairs)
-
-  prove not may_open('~') and not may_close('~')
 }
 
 proof fn none_opens_and_closes(char: Char) { claim not (may_open(char) and may_close(char)) }
