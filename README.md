@@ -46,7 +46,7 @@ demo/main.stet also titles a legend, and saves a rule as JSON.
 | `label.short`, `label.headings` | What's left of a label, and its headings from the outermost in. With no headings, it's whole. |
 | `label.rebuild()` | The original. It's none only for a `Label` that you made or edited yourself. |
 | `trimmed.groups()` | Each group's `headings` and the `positions` of its labels, with subgroups after their parent. |
-| `trimmed.outline()` | The groups as indented text. |
+| `trimmed.outline()` | The groups as indented text, with a line for each heading and label. A line break in one is shown as "↵". |
 | `rule.apply(text)` | A later label, trimmed by the headings that it fits. The rule doesn't change. |
 | `trimmed.add(text)` | The same, added to `labels`. To get new headings, call `trim` again. |
 
@@ -54,7 +54,7 @@ A heading has a `start`, `middles` and an `end`, and `"{heading}"` shows it with
 
 Labels in *different* groups may have the same short text. If you'll show one flat list under one title, as in a legend, set `subgroup_levels: 0`.
 
-Save a rule with `json.encode_deep(rule)`, and read it with `json.decode<titletrim.Rule>(text)`. Labels and headings can be saved as JSON too.
+Save a rule with `json.encode_deep(rule)`, and read it with `json.decode<titletrim.Rule>(text)`. Labels and headings can be saved as JSON too. Saving fails with `TooDeep` if subgroups nest more than about 250 deep, which takes a `subgroup_levels` as large.
 
 | Option | Default | Meaning |
 |-|-|-|
@@ -65,9 +65,9 @@ Save a rule with `json.encode_deep(rule)`, and read it with `json.decode<titletr
 
 ## Where it cuts
 It cuts at spaces, at separators such as `_ / | : , . =` and dashes, and beside a bracketed phrase. These stay whole:
-- words, such as `don't`, `e-mail`, `U.S.A.`, `C++` and `student(s)`
-- numbers, such as `-3.14`, `1,000`, `12 500`, `$5`, `1e-5`, `12:30` and `2027-01-08`
-- bracketed phrases, such as `(net, in USD)`, `[0, 10)`, `<a b>` and `【公式】`
+- words, such as `don't`, `e-mail`, `U.S.A.`, `M.Sc.`, `C++` and `student(s)`
+- numbers, such as `-3.14`, `1,000`, `12 500`, `$5`, `1e-5`, `1 1/2`, `12:30` and `2027-01-08`
+- bracketed phrases, such as `(net, in USD)`, `[0, 10)`, `<a -> b>` and `【公式】`
 
 Wording has to match exactly, including its case and spacing, since the original couldn't be rebuilt otherwise.
 
@@ -81,15 +81,15 @@ These are proved for every call that returns, both of `trim` and of `apply` with
   - beside a hyphen between two of those, unless `cuts_at_hyphens` is set. The proof covers the ASCII, Unicode, non-breaking, fullwidth, Armenian and Hebrew hyphens.
   - beside one of `. , : / - – · ， ： ／ ،` between two digits
   - between a digit and the `-`, `–` or `.` before it, unless that mark follows a letter, as in `Fig.5`, or is a second period, as in `1..5`
-  - inside a bracketed phrase. That's from an opener to the closer that balances it, counting either all brackets but angles, or just one of the pairs `() [] {} <> （） ［］ 【】 「」 《》`. An angle counts only if it touches what it encloses.
+  - inside a bracketed phrase. That's from an opener to the closer that balances it, counting either all brackets but angles, or just one of the pairs `() [] {} <> （） ［］ 【】 「」 《》 ＜＞ ﹤﹥ ≪≫`. An angle counts only if it touches what it encloses. This holds both with and without counting the angles in arrows and comparisons.
 - `trim` returns every label in its place, just as its rule would trim it.
 - The same labels give the same rule, whatever their order and however often each is repeated.
 
-The proofs on cuts and words start from a label's visible characters. Dividing the text into those, so that an accent stays with its letter and an emoji stays whole, is only tested. So are the small functions that say which characters are letters, digits, spaces, separators and brackets, which the claims share with the code. All but the last are tried on every character that Unicode has assigned.
+The proofs on cuts and words start from a label's visible characters. Dividing the text into those, so that an accent stays with its letter and an emoji stays whole, is only tested. So are the small functions that say which characters are letters, digits, spaces, separators, brackets and parts of arrows, which the claims share with the code. All but the last two are tried on every character that Unicode has assigned.
 
 These are only tested, on examples and generated labels:
-- The other words and numbers stay whole: initials such as `U.S.A.`, grouped digits such as `12 500`, `1e-5`, `-$5`, `-.5`, other symbols, rarer hyphens, and a phrase that's part of a word, as in `student(s)`. The cuts in odd text are compared with a plain model, in tests/unbroken.tests.
-- Shared wording is found, and each subgroup saves enough. A package that trimmed nothing would satisfy the proofs. The grouping is greedy, so it may not be the one that saves the most.
+- The other words and numbers stay whole: abbreviations such as `U.S.A.` and `M.Sc.`, grouped digits such as `12 500`, `1e-5`, `1 1/2`, `-$5`, `-.5`, closing quotation marks, other symbols, rarer hyphens, and a phrase that's part of a word, as in `student(s)`. The cuts in odd text are compared with a plain model, in tests/unbroken.tests.
+- Each subgroup saves enough, and the labels that are left out of subgroups share no one beginning, middle or ending that would. That what *all* labels share is lifted is tested only on examples. A package that trimmed nothing would satisfy the proofs. The grouping is greedy, so it may not be the one that saves the most.
 - `groups`, `outline` and JSON are right, and no input causes a panic.
 
-10,000 labels take about a third of a second. The time grows with the number of labels times the number of headings, so 100,000 labels with 20,000 headings take half a minute.
+10,000 labels take about a third of a second. The time grows with the number of labels times the number of headings, so 100,000 labels with 20,000 headings can take half a minute. It can also grow with the square of a label's length, so two labels of 70 KB can take a few seconds.
