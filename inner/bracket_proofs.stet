@@ -5,6 +5,7 @@ part of brackets
 // Whether a cut just before this character would fall inside a bracketed phrase, whether or not the
 // angles in arrows and comparisons are read as brackets.
 pub spec fn is_in_phrase(chars: [Char], at: Int) -> Bool {
+  opaque
   is_in_balanced(chars, at) or is_in_balanced(without_arrows(chars), at)
 }
 
