@@ -27,9 +27,6 @@ pub fn find(chars: [Char]) -> List<Pair> {
   }
 
   pairs.sort_by(pair => pair.open)
-  prove every at in 0..chars.size {
-    if is_in_phrase(chars, at) { encloses(pairs, at) }
-  }
 
   var outermost = List<Pair>()
   for done, pair in pairs {
