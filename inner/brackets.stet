@@ -135,9 +135,9 @@ fn without_arrows(chars: [Char]) -> List<Char> {
     char == if is_in_arrow(chars, at) { '~' } else { chars[at] }
   }
 
-  var plain = copy chars
-  for at in 0..chars.size {
-    if is_in_arrow(chars, at) { plain[at] = '~' }
+  var plain = List<Char>()
+  for at, char in chars {
+    plain.push(if is_in_arrow(chars, at) { '~' } else { char })
   }
 
   plain
