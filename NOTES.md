@@ -1,19 +1,7 @@
 # Notes
 
 ## Open questions
-- **What is a word?** SPEC.md doesn't say. A hyphen between letters, in any script or width, is taken to be inside a word, so that "Non-smoker" never becomes "smoker". Callers with names such as "prod-eu-web" can turn that off. Chinese, Japanese and Thai text is cut only at spaces, punctuation and brackets, since finding its words takes a dictionary.
-- **Which way should unclear punctuation go?** These can be cut, because each looks just like something that callers want trimmed. The alternative is to keep both whole.
-  - "Ph.D" with no last period, like "Accel.X"
-  - "R1 000" with an ordinary space, like "Q1 100"
-  - "3.141_59" and "0xFF_00", like "Q1_2"
-  - "EU:s", "Lehrer:innen" and "km/h", like "host:a" and "docs/api"
-  - the intervals "]0, 10]" and "[0, 10[", whose brackets have no partner
-- **Should a symbol on its own count as a word?** It does, so that "+" or "%" can be a short label. But so does the ">" in "Home > News", which can then be a whole heading or all that's left of a label. The alternative is to make ">", "»", "→" and the like separators when they have a space on each side.
-- **Should shared words be lifted when the separators beside them differ?** They aren't, so "Revenue: North" and "Revenue - South" stay whole, and "Quoi ? - Wikipédia" stays outside "… - Wikipédia". The alternative leaves a separator at the edge of a short label.
-- **Should a label's own " … " look different from a gap?** It doesn't, so the headings of "Loading … a" and "Loading a" both show as "Loading …". They're different values, and each label is rebuilt exactly. The alternative is a gap that no label is likely to have, which would change saved labels and rules.
-- **How large can the input be?** SPEC.md gives no size. README.md says where it gets slow, and which rules are too deep to save. Doing better would take an index of headings, and a flat format for rules.
-- **What about a label that's empty when it arrives?** It's returned as it came, under no heading. Trimming never *makes* one empty.
-- **When does a saving justify a heading?** When it's at least 10 columns of text, which the caller can change.
+None.
 
 ## Rules that must always hold
 1. I can always get my label back, byte for byte, from its headings and its short label.
@@ -22,8 +10,19 @@
 4. No cut falls inside a word, a number or a bracketed phrase.
 5. A label that arrives later gets those same promises, and one that the rule was made from is trimmed just as it was the first time.
 6. A label is never lost or refused, and the order that I give them in doesn't change how they're trimmed.
+7. Two different labels never have the same caption, anywhere in the list and at any width.
+8. A caption never shows part of a word, a number or a bracketed phrase, and is empty only if its label was. It fits the width unless it's marked too wide.
+9. A label's caption doesn't depend on the order of the labels, or on how often each is repeated.
 
 ## Other rules
+### Trimming
+- A label that's empty when it arrives is returned as it came, under no heading.
+- No input is refused for its size. README.md says where it gets slow.
+- A hyphen between letters, in any script or width, is inside a word, unless `cuts_at_hyphens` is set.
+- Chinese, Japanese and Thai text is cut only at spaces, punctuation and brackets.
+- A symbol on its own is a word, so "+", "%" or the ">" in "Home > News" can be a whole heading or short label.
+- Shared words aren't lifted when the separators beside them differ, so "Revenue: North" and "Revenue - South" stay whole.
+- A label's own " … " looks just like a gap, so the headings of "Loading … a" and "Loading a" both show as "Loading …". They're different values, and each label is rebuilt exactly.
 - A repeated label counts once toward a heading. With only one different label, nothing is trimmed.
 - A label with no word in it stays whole, and doesn't stop the others from sharing a heading.
 - A label that's nothing but a heading's wording stays outside that group.
@@ -40,3 +39,19 @@
 - Up to three digits before a fraction are part of it, as in "1 1/2". A dash just after "=" or ":" is a sign, as in "x=-inf".
 - A phrase in round or angle brackets that touches a word is part of it, so "Revenue(USD)" isn't cut.
 - Where a label could join several subgroups, the one that saves most for each label gets it. A later label goes under the first heading that fits, in that same order.
+
+### Captions
+- The title is the outermost heading, if every label that has a word is under it. Otherwise there's none, and there's none if no label has a word.
+- A caption shows some of its label's words, whole and in order, as the list's rule finds them in the original. Neighbors keep what stood between them, and " … " stands where words are left out between two. If words of the short label are left out after the last one shown, "…" follows it directly.
+- Captions are made in these steps:
+  1. A caption starts from the short label's words and the label's *needed* words. At first only the short label's first word is needed. With nothing added or dropped, it's exactly the short label.
+  2. While it's wider than the width, its last word that isn't needed is dropped. If it's still wider with only needed words, it's marked too wide.
+  3. Where different labels have the same caption, their originals are compared word by word, to the first place where they aren't all alike. One that has ended is unlike one that hasn't. Each one's word there becomes needed, even if it's in a heading. If that's new for none of them, they're all shown whole from then on.
+  4. All clashes are settled at once, the captions are made afresh, and that repeats until there's no clash.
+- A label with no word is shown whole. A whole label is marked if it's wider than the width.
+- A label that's shown whole can still be in a clash. Its needed words are counted as before, and it stays whole.
+- Marks and spaces at a label's very start or end are shown if the short label has them and the word beside them is shown. They count toward the width, and are never dropped alone. Those in a heading come back only when the label is shown whole.
+- A line break in a label stays in its caption, unlike in the outline.
+- No width is refused. Below 0, every caption is too wide, even an empty one.
+- If a rule that was written by hand lifts a middle with no word in it, captions show " … " there, as the short label does.
+- Captions go by each label's original and the list's rule, so a label that was edited, or trimmed by another rule, is trimmed again for its caption. One that can't be rebuilt counts as its short text.

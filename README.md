@@ -69,6 +69,13 @@ It cuts at spaces, at separators such as `_ / | : , . =` and dashes, and beside 
 - numbers, such as `-3.14`, `1,000`, `12 500`, `$5`, `1e-5`, `1 1/2`, `12:30` and `2027-01-08`
 - bracketed phrases, such as `(net, in USD)`, `[0, 10)`, `<a -> b>` and `【公式】`
 
+Some punctuation is unclear, and can be cut because it looks just like something that callers want trimmed:
+- `Ph.D` with no last period, like `Accel.X`
+- `km/h`, `EU:s` and `Lehrer:innen`, like `docs/api` and `host:a`
+- `R1 000` with an ordinary space, like `Q1 100`
+- `3.141_59` and `0xFF_00`, like `Q1_2`
+- the intervals `]0, 10]` and `[0, 10[`, whose brackets have no partner
+
 Wording has to match exactly, including its case and spacing, since the original couldn't be rebuilt otherwise.
 
 ## What's proved, and what's tested
