@@ -72,14 +72,31 @@ pub fn Rule.apply(self, label: Str) -> Label {
     splits_nothing(cells_of(label), label.size, cut, @cuts_at_hyphens)
   }
 
-  var headings = List<Heading>(), short = Wording(label, @cuts_at_hyphens)
+  (headings, short) = @shorten(@wording_of(label))
+  prove if short.words.first() is some(word) {
+    appears_at(short.text, short.spelling_of(word), word.start)
+  }
+
+  prove if short.words.first() is some(word) { short.text.bytes.contains(short.spelling_of(word)) }
+  Label { headings, short: short.text }
+}
+
+// A label with the words that this rule finds in it.
+internal fn Rule.wording_of(self, label: Str) -> Wording { Wording(label, @cuts_at_hyphens) }
+
+// Returns the headings that a label goes under, and what they leave of its text and its words.
+internal fn Rule.shorten(self, take label: Wording) -> (List<Heading>, Wording) {
+  proved require label.is_in_order()
+
+  spec whole = old label
+  var headings = List<Heading>(), short = label
   var branches: [Branch] = @branches
   while first_fit(branches, short) is some((at, shorter)) {
     // Each heading can be undone, so all of them can.
-    invariant rebuilt(headings, short.text) == label.bytes
+    invariant rebuilt(headings, short.text) == whole.text.bytes
 
     // The words that are left are the original's, so a cut at their edges is at the original's.
-    invariant short.is_in_order() and (short.text == label or short.words.size > 0)
+    invariant short.is_in_order() and (short.text == whole.text or short.words.size > 0)
     invariant every cut in cuts(headings, short.text) { whole.is_edge(cut) }
     invariant every word in short.words {
       whole.has_word(
@@ -94,12 +111,7 @@ pub fn Rule.apply(self, label: Str) -> Label {
     branches = branches[at].branches
   }
 
-  prove if short.words.first() is some(word) {
-    appears_at(short.text, short.spelling_of(word), word.start)
-  }
-
-  prove if short.words.first() is some(word) { short.text.bytes.contains(short.spelling_of(word)) }
-  Label { headings, short: short.text }
+  (headings, short)
 }
 
 fn first_fit(branches: [Branch], label: Wording) -> (Size, Wording)? {

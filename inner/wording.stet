@@ -115,7 +115,7 @@ pub fn Wording.add_part(edit self, source: Wording, from: Int, to: Int) {
         and @words[at].end == source.words[first + at - (old @words).size].end + shift
     }
 
-    @words.push(Word { start: word.start + shift, end: word.end + shift })
+    @words.push(Word { ..word, start: word.start + shift, end: word.end + shift })
   }
 
   @text.add(source.text[from..to])

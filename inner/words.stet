@@ -6,8 +6,9 @@ part word_proofs
 import unicode
 import ./brackets
 
-// Where a word is in its label, in bytes.
-pub data Word { start: Size, end: Size }
+// Where a word is in its label, in bytes. `index` counts the words before it in the original label,
+// and doesn't change when that's trimmed.
+pub data Word { start: Size, end: Size, index: Size }
 
 // Whether each word has some of a text's bytes, and comes before the next.
 pub spec fn are_in_order(words: [Word], text_size: Int) -> Bool {
@@ -98,7 +99,7 @@ fn join_cells(cells: [Cell], text_size: Size) -> List<Word> {
     if edit words.last() is some(word) and word.end == cell.start and not cell.begins_word {
       word.end = end
     } else {
-      words.push(Word { start: cell.start, end })
+      words.push(Word { start: cell.start, end, index: words.size })
     }
   }
 
