@@ -2,6 +2,8 @@
 
 pub module
 
+import ./inner/draft
+import ./inner/flat
 import ./inner/grouping
 import ./inner/heading
 import ./inner/rule
@@ -12,6 +14,8 @@ pub type Options = grouping.Options
 pub type Heading = heading.Heading
 pub type Label = rule.Label
 pub type Rule = rule.Rule
+pub type Caption = draft.Caption
+pub type FlatList = flat.FlatList
 
 // The labels, in the order that they were given, and the rule that trimmed them.
 pub data Trimmed { labels: List<Label>, rule: Rule }
@@ -52,6 +56,16 @@ pub fn Trimmed.add(edit self, label: Str) {
 
   @labels.push(@rule.apply(label))
 }
+
+// Shows the labels with no nested headings, as a title and a caption for each. Different labels get
+// different captions, so adding a label may change the others'.
+pub fn Trimmed.flat(self) -> FlatList {
+  originals = @labels.map(original_of)
+  flat.list(originals, @rule)
+}
+
+// A label that was made by hand may have no original, and it still gets a caption.
+fn original_of(label: Label) -> Text { label.rebuild() else label.short }
 
 // The labels that have exactly these headings, as positions in `Trimmed.labels`.
 pub data Group { headings: List<Heading>, positions: List<Size> }

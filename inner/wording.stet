@@ -40,6 +40,13 @@ pub fn Wording.new(text: Str, cuts_at_hyphens: Bool = false) -> Wording {
   Wording { text, words: words.find(text, cuts_at_hyphens) }
 }
 
+pub fn Wording.word(self, at: Size) -> Str { @text[@words[at].start..@words[at].end] }
+
+// What's between a word and the next one, or the end of the text.
+pub fn Wording.after_word(self, at: Size) -> Str {
+  @text[@words[at].end..@words.get(at + 1)?.start else @text.size]
+}
+
 // Whether a cut just before this byte would leave a whole word after it.
 pub fn Wording.word_starts_at(self, at: Int) -> Bool {
   claim if @is_in_order() {

@@ -1,0 +1,87 @@
+// Writes one label's caption, from the words that its short label has and those that it needs.
+
+import ./heading { gap }
+import ./wording { Wording }
+
+// What a flat list shows for a label.
+pub data Caption { text: Text }
+
+// One of a label's words, and what follows it up to the next one or the label's end.
+type Part { word: Text, after: Text, is_in_short: Bool = false, is_needed: Bool = false }
+
+// What's been decided so far about a label's caption. `lead` is what the short label has before its
+// first word.
+pub type Draft { original: Text, lead: Text, parts: List<Part>, is_whole: Bool }
+
+// `short` is what a rule left of `whole`.
+pub fn Draft.new(whole: Wording, short: Wording) -> Draft {
+  var parts = List.filled_by(whole.words.size, at => Part {
+    word: whole.word(at),
+    after: if at + 1 < whole.words.size { whole.after_word(at) } else { "" },
+  })
+
+  // The short label says what follows its last word, since a heading may have taken a closing mark.
+  for at, word in short.words {
+    edit part = parts[word.index]
+    part.is_in_short = true
+    part.is_needed = at == 0
+    next = short.words.get(at + 1)?.index else parts.size
+    if next == word.index + 1 { part.after = short.after_word(at) }
+  }
+
+  lead = short.text[..short.words.first()?.start else 0]
+  Draft { original: whole.text, lead, parts, is_whole: parts.is_empty() }
+}
+
+pub fn Draft.caption(self) -> Caption {
+  if @is_whole { return Caption { text: @original } }
+
+  var shown = List<Size>()
+  for at, part in @parts {
+    if part.is_in_short or part.is_needed { shown.push(at) }
+  }
+
+  Caption { text: @text_of(shown) }
+}
+
+// `shown` has the indexes of the words to show, in order.
+fn Draft.text_of(self, shown: [Size]) -> Text {
+  var text = copy @lead
+  for at, index in shown {
+    text.add(@parts[index].word)
+    text.add(@after(index, shown.get(at + 1)))
+  }
+
+  text
+}
+
+// What follows a word in the caption, when `next` is the next word that's shown.
+fn Draft.after(self, index: Size, next: Size?) -> Str {
+  if (next else @parts.size) == index + 1 { return @parts[index].after }
+  if next is none { "" } else { gap }
+}
+
+// Gives more to the drafts of some different labels whose captions are the same.
+pub fn tell_apart(edit drafts: [Draft], clash: [Size]) {
+  place = first_difference(drafts, clash)
+  var is_any_new = false
+  for at in clash {
+    if edit drafts[at].parts.get(place) is some(part) and not part.is_needed {
+      part.is_needed = true
+      is_any_new = true
+    }
+  }
+
+  if is_any_new { return }
+  for at in clash { drafts[at].is_whole = true }
+}
+
+// The first place where the labels' words aren't all alike. If there's none, it's past their ends.
+fn first_difference(drafts: [Draft], clash: [Size]) -> Size {
+  first = drafts[clash[0]].parts
+  for place, part in first {
+    if clash.any(at => drafts[at].parts.get(place)?.word != part.word) { return place }
+  }
+
+  first.size
+}

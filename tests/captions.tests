@@ -1,0 +1,122 @@
+// Examples of captions, using only what a caller can see.
+
+import json
+import titletrim { FlatList, Heading, Label, Options, Rule, Trimmed, trim }
+
+fn shown(list: FlatList) -> List<Text> { list.captions.map(caption => caption.text) }
+
+fn title_of(list: FlatList) -> Text? { list.title.map(heading => "{heading}") }
+
+fn trimmed_by(rule: Rule, labels: [Text]) -> Trimmed {
+  Trimmed { labels: labels.map(label => rule.apply(label)), rule }
+}
+
+fn rule_of(heading: Heading) -> Rule {
+  json.decode<Rule>(
+    "\{\"cuts_at_hyphens\":false,\"branches\":[\{\"heading\":{json.encode(heading)}}]}"
+  )
+}
+
+test "one odd label costs the list its title, but not its trimming" {
+  list = trim(["Revenue 2020", "Revenue 2021", "Revenue 2022", "Total"]).flat()
+  expect shown(list) == ["2020", "2021", "2022", "Total"]
+  expect list.title is none
+}
+
+test "a later label counts like the rest" {
+  var years = trim(["Revenue 2020", "Revenue 2021", ""])
+  expect shown(years.flat()) == ["2020", "2021", ""]
+  expect title_of(years.flat()) == "Revenue …"
+
+  years.add("2020")
+  expect shown(years.flat()) == ["Revenue 2020", "2021", "", "2020"]
+  expect years.flat().title is none
+}
+
+test "a clash brings back a word of a heading, and a repeat isn't one" {
+  list = trim([
+    "Otters - Wikipedia",
+    "Herons - Wikipedia",
+    "Otters - YouTube",
+    "Jazz - YouTube",
+    "Jazz - YouTube",
+    "Settings",
+  ]).flat()
+
+  expect shown(list)
+    == ["Otters - Wikipedia", "Herons", "Otters - YouTube", "Jazz", "Jazz", "Settings"]
+
+  expect list.title is none
+}
+
+const survey: List<Text> = [
+  "How satisfied are you with your stay - Breakfast",
+  "How satisfied are you with your stay - Room size",
+  "How satisfied are you with your stay - Pool",
+  "How important is each of these - Breakfast",
+  "How important is each of these - Room size",
+  "How important is each of these - Parking",
+]
+
+test "an item under two questions gets the first word in which they differ" {
+  list = trim(survey).flat()
+  expect title_of(list) == "How …"
+  expect shown(list) == [
+    "satisfied … Breakfast",
+    "satisfied … Room size",
+    "Pool",
+    "important … Breakfast",
+    "important … Room size",
+    "Parking",
+  ]
+}
+
+test "labels with no word are shown whole, and give no title" {
+  expect trim([]).flat() == FlatList { title: none, captions: [] }
+
+  list = trimmed_by(rule_of(Heading {}), ["", " - ", "?"]).flat()
+  expect shown(list) == ["", " - ", "?"]
+  expect list.title is none
+}
+
+test "labels whose words are all alike are shown whole" {
+  list = trimmed_by(rule_of(Heading { start: "• " }), ["• Home", "Home", "• Away"]).flat()
+  expect shown(list) == ["• Home", "Home", "Away"]
+}
+
+test "a label that has ended is unlike one that hasn't" {
+  list = trimmed_by(rule_of(Heading { end: " - My Docs" }), ["Plan - My Docs", "Plan"]).flat()
+  expect shown(list) == ["Plan - My", "Plan"]
+}
+
+test "a mark at a label's end is shown only if the short label has it" {
+  expect shown(trimmed_by(rule_of(Heading { start: "Is it " }), ["Is it hot?", "hot?"]).flat())
+    == ["Is … hot?", "hot?"]
+
+  expect shown(trimmed_by(rule_of(Heading { end: " today?" }), ["• hot today?", "• hot"]).flat())
+    == ["• hot today", "• hot"]
+}
+
+test "a word from a middle goes in its gap" {
+  list = trimmed_by(rule_of(Heading { middles: [" for region "] }), ["1 for region N", "1 … N"])
+  expect shown(list.flat()) == ["1 for … N", "1 … N"]
+}
+
+test "with no clash, a caption is the short label, even where a middle had no word" {
+  expect shown(trimmed_by(rule_of(Heading { middles: [", "] }), ["a, b\nc"]).flat()) == ["a … b\nc"]
+}
+
+test "a saved rule gives captions, with the words that it finds" {
+  saved =
+    json.encode_deep(trim(["prod-eu-web", "prod-us-db"], Options { cuts_at_hyphens: true }).rule)
+  list = trimmed_by(json.decode<Rule>(saved), ["prod-eu-db", "eu-db", "prod-asia"]).flat()
+  expect shown(list) == ["prod-eu-db", "eu-db", "asia"]
+}
+
+test "a label that the rule didn't make still gets a caption" {
+  var list = trim(["Revenue 2020", "Revenue 2021"])
+  list.labels.push(Label { headings: [], short: "Revenue 2020" })
+  list.labels.push(Label { headings: [Heading { start: "Pre" }], short: "view" })
+  list.labels.push(Label { headings: [Heading { middles: [" or "] }], short: "no gap" })
+  expect shown(list.flat()) == ["2020", "2021", "2020", "Preview", "no gap"]
+}
