@@ -58,10 +58,11 @@ pub fn Trimmed.add(edit self, label: Str) {
 }
 
 // Shows the labels with no nested headings, as a title and a caption for each. Different labels get
-// different captions, so adding a label may change the others'.
-pub fn Trimmed.flat(self) -> FlatList {
+// different captions, so adding a label may change the others'. Words are dropped to fit `width`,
+// which is in columns, and a caption that still doesn't fit is marked.
+pub fn Trimmed.flat(self, width: Int? = none) -> FlatList {
   originals = @labels.map(original_of)
-  flat.list(originals, @rule)
+  flat.list(originals, @rule, width)
 }
 
 // A label that was made by hand may have no original, and it still gets a caption.

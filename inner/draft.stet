@@ -1,17 +1,18 @@
 // Writes one label's caption, from the words that its short label has and those that it needs.
 
+import unicode { display_width }
 import ./heading { gap }
 import ./wording { Wording }
 
-// What a flat list shows for a label.
-pub data Caption { text: Text }
+// What a flat list shows for a label. It's too wide if it couldn't be made to fit the width.
+pub data Caption { text: Text, is_too_wide: Bool }
 
 // One of a label's words, and what follows it up to the next one or the label's end.
 type Part { word: Text, after: Text, is_in_short: Bool = false, is_needed: Bool = false }
 
 // What's been decided so far about a label's caption. `lead` is what the short label has before its
-// first word.
-pub type Draft { original: Text, lead: Text, parts: List<Part>, is_whole: Bool }
+// first word, and `short_end` is the index of its last one.
+pub type Draft { original: Text, lead: Text, parts: List<Part>, short_end: Size, is_whole: Bool }
 
 // `short` is what a rule left of `whole`.
 pub fn Draft.new(whole: Wording, short: Wording) -> Draft {
@@ -30,18 +31,40 @@ pub fn Draft.new(whole: Wording, short: Wording) -> Draft {
   }
 
   lead = short.text[..short.words.first()?.start else 0]
-  Draft { original: whole.text, lead, parts, is_whole: parts.is_empty() }
+  short_end = short.words.last()?.index else 0
+  Draft { original: whole.text, lead, parts, short_end, is_whole: parts.is_empty() }
 }
 
-pub fn Draft.caption(self) -> Caption {
-  if @is_whole { return Caption { text: @original } }
+pub fn Draft.caption(self, width: Int?) -> Caption {
+  text = if @is_whole { copy @original } else { @text_of(@words_to_show(width)) }
+  Caption { text, is_too_wide: width is some(limit) and display_width(text) > limit }
+}
 
+// Returns the indexes of the words that are left once the caption fits, or only needed ones are.
+fn Draft.words_to_show(self, width: Int?) -> List<Size> {
   var shown = List<Size>()
   for at, part in @parts {
     if part.is_in_short or part.is_needed { shown.push(at) }
   }
 
-  Caption { text: @text_of(shown) }
+  limit = width else return shown
+
+  // Only what a drop changes is measured again, so that a long label doesn't take quadratic time.
+  // The first word is always needed.
+  var columns = display_width(@text_of(shown))
+  for at in reverse 1..shown.size {
+    if columns <= limit { break }
+    (previous, index, next) = (shown[at - 1], shown[at], shown.get(at + 1))
+    if @parts[index].is_needed { continue }
+    columns += display_width(@after(previous, next))
+      - display_width(@after(previous, index))
+      - display_width(@parts[index].word)
+      - display_width(@after(index, next))
+
+    shown.remove(at)
+  }
+
+  shown
 }
 
 // `shown` has the indexes of the words to show, in order.
@@ -58,7 +81,7 @@ fn Draft.text_of(self, shown: [Size]) -> Text {
 // What follows a word in the caption, when `next` is the next word that's shown.
 fn Draft.after(self, index: Size, next: Size?) -> Str {
   if (next else @parts.size) == index + 1 { return @parts[index].after }
-  if next is none { "" } else { gap }
+  if next is not none { gap } else if index < @short_end { "…" } else { "" }
 }
 
 // Gives more to the drafts of some different labels whose captions are the same.

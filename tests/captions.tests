@@ -3,7 +3,9 @@
 import json
 import titletrim { FlatList, Heading, Label, Options, Rule, Trimmed, trim }
 
-fn shown(list: FlatList) -> List<Text> { list.captions.map(caption => caption.text) }
+fn shown(list: FlatList) -> List<Text> {
+  list.captions.map(caption => caption.text + if caption.is_too_wide { " (too wide)" } else { "" })
+}
 
 fn title_of(list: FlatList) -> Text? { list.title.map(heading => "{heading}") }
 
@@ -119,4 +121,75 @@ test "a label that the rule didn't make still gets a caption" {
   list.labels.push(Label { headings: [Heading { start: "Pre" }], short: "view" })
   list.labels.push(Label { headings: [Heading { middles: [" or "] }], short: "no gap" })
   expect shown(list.flat()) == ["2020", "2021", "2020", "Preview", "no gap"]
+}
+
+test "words are dropped to fit a width, but not those that tell labels apart" {
+  list = trim(survey).flat(width: 20)
+  expect title_of(list) == "How …"
+  expect shown(list) == [
+    "satisfied … Breakfast (too wide)",
+    "satisfied … Room…",
+    "Pool",
+    "important … Breakfast (too wide)",
+    "important … Room…",
+    "Parking",
+  ]
+}
+
+test "a clash that dropping makes is settled too" {
+  tasks = trim(
+    ["Fix crash on start", "Fix crash on exit", "Add dark mode to the editor", "Home"],
+    Options { subgroup_levels: 0 },
+  )
+
+  expect shown(tasks.flat(16)) == ["Fix … start", "Fix crash … exit", "Add dark mode…", "Home"]
+  expect shown(tasks.flat(10)) == ["Fix … start (too wide)", "Fix … exit", "Add dark…", "Home"]
+  expect tasks.flat(each(16, 10)).title is none
+}
+
+test "a word, a number or a phrase is dropped whole, and the first is kept at any width" {
+  mixed = trim([
+    "Photosynthesis in plants",
+    "Sales (net, in USD) by year",
+    "Up 12 500 units",
+    "東京 天気 予報",
+  ])
+  expect shown(mixed.flat(8)) == ["Photosynthesis… (too wide)", "Sales…", "Up…", "東京…"]
+  expect shown(mixed.flat(0))
+    == ["Photosynthesis…", "Sales…", "Up…", "東京…"].map(text => "{text} (too wide)")
+
+  expect mixed.flat(each(8, 0)).title is none
+}
+
+test "labels that differ only in their separators are shown whole, and marked" {
+  list = trim(["Total: net sales", "Total - net sales", "Other things here"]).flat(10)
+  expect shown(list) == ["Total: net sales (too wide)", "Total - net sales (too wide)", "Other…"]
+  expect list.title is none
+}
+
+test "no width is refused, and a label with no word is marked like any other" {
+  odd = trim(["", "---", "a b"])
+  expect shown(odd.flat(Int.max_value())) == ["", "---", "a b"]
+  expect shown(odd.flat(0)) == ["", "--- (too wide)", "a… (too wide)"]
+  expect shown(odd.flat(each(-1, Int.min_value())))
+    == [" (too wide)", "--- (too wide)", "a… (too wide)"]
+}
+
+test "the marks at a label's ends count toward the width, and go only with their word" {
+  asked = trim(["• Is it hot?", "Why?"])
+  expect shown(asked.flat(12)) == ["• Is it hot?", "Why?"]
+  expect shown(asked.flat(11)) == ["• Is it…", "Why?"]
+  expect shown(asked.flat(3)) == ["• Is… (too wide)", "Why? (too wide)"]
+}
+
+test "only the labels in a clash are compared, and settling it can take several rounds" {
+  names = trim(["a_b_c_long", "a_b_d_long", "a_b_d_other", "z"], Options { subgroup_levels: 0 })
+  expect shown(names.flat(6)) == ["a_b_c…", "a … long (too wide)", "a … other (too wide)", "z"]
+  expect shown(names.flat(4))
+    == ["a … c… (too wide)", "a … d_long (too wide)", "a … d_other (too wide)", "z"]
+}
+
+test "a label's own ellipsis can clash with one for dropped words" {
+  expect shown(trim(["Loading…", "Loading more", "z"]).flat(8))
+    == ["Loading…", "Loading more (too wide)", "z"]
 }
