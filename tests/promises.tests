@@ -1,8 +1,10 @@
 // Tries the package's promises on generated labels, using only what a caller can see.
 
 import json
-import titletrim { Heading, Label, Options, Rule, trim }
+import random
+import titletrim { Heading, Label, Options, Rule, Trimmed, trim }
 import unicode
+import ./plain_captions { Known }
 import ./unbroken
 
 // Labels are made from these, so the test knows where a cut may fall without asking the package.
@@ -245,12 +247,15 @@ fn expect_promises_of_any(text: Str, cuts_at_hyphens: Bool, label: Label) {
   expect label.headings.is_empty() or not unicode.trim(label.short).is_empty()
 }
 
-test "any text at all can be trimmed, and keeps the promises" (sample: Sample, extra: List<Text>) {
-  texts = extra + sample.labels.map(recipe => {
-    pieces = recipe.flat_map(pick => sample.phrases[Int(pick) % 5])
+fn Sample.odd_texts(self) -> List<Text> {
+  @labels.map(recipe => {
+    pieces = recipe.flat_map(pick => @phrases[Int(pick) % 5])
     odd_text(pieces.flat_map(piece => [piece.atom, piece.separator]))
   })
+}
 
+test "any text at all can be trimmed, and keeps the promises" (sample: Sample, extra: List<Text>) {
+  texts = extra + sample.odd_texts()
   for at, label in trim(texts, sample.options()).labels {
     expect_promises_of_any(texts[at], sample.cuts_at_hyphens, label)
   }
@@ -322,4 +327,90 @@ test "a saved rule trims as it did before" (sample: Sample) {
   result = trim(sample.texts(), sample.options())
   loaded = json.decode<Rule>(json.encode_deep(result.rule))
   expect sample.texts().map(text => loaded.apply(text)) == result.labels
+}
+
+type Width = Int where 0 <= it <= 40
+
+// The first labels make the rule, and the rest are added later.
+fn trimmed_in_two(texts: [Text], first_size: Size, options: Options) -> Trimmed {
+  var result = trim(texts.first_items(first_size), options)
+  for text in texts[result.labels.size..] { result.add(text) }
+  result
+}
+
+fn expect_plain_captions(all: [Made], result: Trimmed, width: Int?) {
+  known = List.filled_by(all.size, at => Known {
+    text: all[at].text,
+    starts: all[at].starts,
+    ends: all[at].ends,
+    label: result.labels[at],
+  })
+
+  list = result.flat(width)
+  expect list.captions == plain_captions.captions(known, width)
+
+  tops =
+    known.filter(label => not label.starts.is_empty()).map(label => label.label.headings.first())
+  expect list.title
+    == if tops.all(top => top == tops[0]) and not tops.is_empty() { tops[0] } else { none }
+}
+
+test "captions are those of a plain model, and show only whole atoms" (
+  sample: Sample,
+  later: List<Recipe>,
+  width: Width?,
+) {
+  all = (sample.labels + later).map(recipe => sample.make(recipe))
+  result = trimmed_in_two(all.map(made => made.text), sample.labels.size, sample.options())
+  expect_plain_captions(all, result, width)
+}
+
+// With so few words, most labels clash. They have marks at their ends too.
+fn crowded_label(edit rng: random.Rng) -> Made {
+  words: List<Text> = ["a", "longer", "東京", "(b c)"]
+  between: List<Text> = [" ", " ", " ", " - ", " … ", "\t"]
+  endings: List<Text> = ["", "", "", "?", " …", " "]
+  var made = Made { text: if rng.below(6) == 0 { "• " } else { "" } }
+  for at in 0..rng.below(7) {
+    if at > 0 { made.text.add(between[rng.below(between.size)]) }
+    made.starts.push(made.text.size)
+    made.text.add(words[rng.below(words.size)])
+    made.ends.push(made.text.size)
+  }
+
+  made.text.add(endings[rng.below(endings.size)])
+  made
+}
+
+test "captions that often clash are those of a plain model" (seed: u64, width: Width?) {
+  var rng = random.new(seed)
+  all = List.filled_by(30, _ => crowded_label(edit rng))
+  options = Options { min_saving: rng.below(8), subgroup_levels: rng.below(4) }
+  expect_plain_captions(
+    all,
+    trimmed_in_two(all.map(made => made.text), rng.below(31), options),
+    width,
+  )
+}
+
+test "any text at all gets a caption of its own, whatever the order and the repeats" (
+  sample: Sample,
+  extra: List<Text>,
+  width: Width?,
+) {
+  texts = extra + sample.odd_texts()
+  result = trim(texts, sample.options())
+  captions = result.flat(width).captions
+  expect captions.size == texts.size
+  for at, caption in captions {
+    expect caption.text.is_empty() == texts[at].is_empty()
+    expect caption.is_too_wide
+      == (width is some(limit) and unicode.display_width(caption.text) > limit)
+    for other in 0..at {
+      expect (captions[other].text == caption.text) == (texts[other] == texts[at])
+    }
+  }
+
+  again = trim(texts.reversed() + texts.first_items(2), sample.options()).flat(width)
+  expect again.captions[..texts.size].reversed() == captions
 }

@@ -1,0 +1,119 @@
+// A slow, plain model of captions. It's written from NOTES.md and shares no code with the package.
+// It's told where each label's words are, and works out the rest from the headings.
+
+import titletrim { Caption, Label }
+import unicode
+
+// A label, the offsets at which its words start and end, and how it was trimmed.
+pub data Known { text: Text, starts: List<Int>, ends: List<Int>, label: Label }
+
+// Returns the offset in the original of each byte of the short label, or -1 for a byte of a gap.
+fn Known.origins(self) -> List<Int> {
+  var origins = List.filled_by(@text.size, at => Int(at))
+  for depth, heading in @label.headings {
+    inner = Label { headings: @label.headings[depth + 1..], short: @label.short }
+    short = inner.rebuild() else panic("a label from a rule can be rebuilt")
+    var kept = List<Int>(), at = heading.start.size, rest: Str = short
+    for middle in heading.middles {
+      size = rest.cut_text(" … ").0.size
+      kept.extend(origins[at..at + size] + List.filled(" … ".size, -1))
+      at += size + middle.size
+      rest = rest[size + " … ".size..]
+    }
+
+    origins = kept + origins[at..at + rest.size]
+  }
+
+  origins
+}
+
+// The places of the words that the short label has.
+fn Known.short_words(self) -> List<Int> {
+  origins = @origins()
+  List.filled_by(@starts.size, at => Int(at)).filter(place => origins.has(@starts[place]))
+}
+
+fn Known.word(self, place: Int) -> Text? { @text[try @starts.get(place)..@ends[place]] }
+
+fn Known.written(self, places: [Int]) -> Text {
+  short = @short_words()
+  if places == short { return @label.short }
+
+  origins = @origins()
+  var text = ""
+  if places[0] == 0 and origins[0] == 0 { text.add(@text[..@starts[0]]) }
+  for at, place in places {
+    if at > 0 {
+      text.add(
+        if places[at - 1] == place - 1 { @text[@ends[place - 1]..@starts[place]] } else { " … " }
+      )
+    }
+
+    text.add(@text[@starts[place]..@ends[place]])
+  }
+
+  last = places[places.size - 1]
+  if short.any(place => place > last) { return text + "…" }
+  if last == @starts.size - 1 and origins.has(@text.size - 1) { text.add(@text[@ends[last]..]) }
+  text
+}
+
+fn is_wider(text: Str, width: Int?) -> Bool {
+  width is some(limit) and unicode.display_width(text) > limit
+}
+
+type State { known: Known, needed: Set<Int>, is_whole: Bool }
+
+fn State.caption(self, width: Int?) -> Caption {
+  if @is_whole {
+    return Caption { text: @known.text, is_too_wide: is_wider(@known.text, width) }
+  }
+
+  var places = Set.of(@known.short_words()).union(@needed).keys().sorted()
+  while is_wider(@known.written(places), width) {
+    last = places.find_last_where(place => not @needed.has(place))
+      else return Caption { text: @known.written(places), is_too_wide: true }
+
+    places.remove(last)
+  }
+
+  Caption { text: @known.written(places), is_too_wide: false }
+}
+
+pub fn captions(labels: [Known], width: Int?) -> List<Caption> {
+  var states = labels.map(known => State {
+    known,
+    needed: Set.of(known.short_words().first_items(1)),
+    is_whole: known.starts.is_empty(),
+  })
+
+  loop {
+    made = states.map(state => state.caption(width))
+    before = copy states
+    var has_clash = false
+    for at, edit state in states {
+      var alike = List<State>()
+      for other, caption in made {
+        if caption.text == made[at].text { alike.push(before[other]) }
+      }
+
+      if alike.all(other => other.known.text == state.known.text) { continue }
+      has_clash = true
+
+      longest = alike.map(other => other.known.starts.size).max() else 0
+      var place = 0
+      while place < longest
+          and alike.all(other => other.known.word(place) == state.known.word(place)) {
+        place += 1
+      }
+
+      if alike.all(other => other.known.word(place) is none or other.needed.has(place)) {
+        state.is_whole = true
+      } else if state.known.word(place) is not none {
+        state.needed.add(place)
+      }
+    }
+
+    if not has_clash { return made }
+  }
+}
