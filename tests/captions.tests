@@ -193,3 +193,16 @@ test "a label's own ellipsis can clash with one for dropped words" {
   expect shown(trim(["Loading…", "Loading more", "z"]).flat(8))
     == ["Loading…", "Loading more (too wide)", "z"]
 }
+
+test "10,000 labels that all clash at first are told apart" {
+  labels =
+    List.filled_by(10_000, at => "Survey of site {at / 100} on day {at / 10 % 10} room {at % 10}")
+  list = trim(labels + ["Total"], Options { subgroup_levels: 0 }).flat(12)
+  expect Set.of(list.captions.map(caption => caption.text)).size == 10_001
+  expect list.captions[1234].text == "Survey … 12 … 3 … 4"
+}
+
+test "a label of 30,000 words is fitted in good time" {
+  list = trim(["a ".repeat(30_000) + "z", "b"]).flat(30_000)
+  expect shown(list) == ["a ".repeat(14_999) + "a…", "b"]
+}

@@ -1,9 +1,11 @@
-// Tries the package's promises on generated labels, using only what a caller can see.
+// Tries the package's promises on generated labels, using only what a caller can see. The one
+// exception is that the model of captions is given the package's own words for odd text.
 
 import json
 import random
 import titletrim { Heading, Label, Options, Rule, Trimmed, trim }
 import unicode
+import ../inner/words
 import ./plain_captions { Known }
 import ./unbroken
 
@@ -367,14 +369,14 @@ test "captions are those of a plain model, and show only whole atoms" (
 
 // With so few words, most labels clash. They have marks at their ends too.
 fn crowded_label(edit rng: random.Rng) -> Made {
-  words: List<Text> = ["a", "longer", "東京", "(b c)"]
+  few: List<Text> = ["a", "longer", "東京", "(b c)"]
   between: List<Text> = [" ", " ", " ", " - ", " … ", "\t"]
   endings: List<Text> = ["", "", "", "?", " …", " "]
   var made = Made { text: if rng.below(6) == 0 { "• " } else { "" } }
   for at in 0..rng.below(7) {
     if at > 0 { made.text.add(between[rng.below(between.size)]) }
     made.starts.push(made.text.size)
-    made.text.add(words[rng.below(words.size)])
+    made.text.add(few[rng.below(few.size)])
     made.ends.push(made.text.size)
   }
 
@@ -413,4 +415,18 @@ test "any text at all gets a caption of its own, whatever the order and the repe
 
   again = trim(texts.reversed() + texts.first_items(2), sample.options()).flat(width)
   expect again.captions[..texts.size].reversed() == captions
+}
+
+test "captions of odd text are those of a plain model" (sample: Sample, width: Width?) {
+  texts = sample.odd_texts()
+  all = texts.map(text => {
+    found = words.find(text, sample.cuts_at_hyphens)
+    Made {
+      text,
+      starts: found.map(word => Int(word.start)),
+      ends: found.map(word => Int(word.end)),
+    }
+  })
+
+  expect_plain_captions(all, trim(texts, sample.options()), width)
 }
