@@ -4,7 +4,7 @@
 
 import ./inner/grouping { sorted_set }
 import ./inner/rule { cuts }
-import ./titletrim { Heading, Options, Rule, trim }
+import ./titletrim { Heading, Options, Rule, Trimmed, original_of, trim }
 
 // Returns true if a label comes back from being trimmed and rebuilt.
 pub fn is_rebuilt(rule: Rule, label: Text) -> Bool {
@@ -33,6 +33,27 @@ pub fn order_is_ignored(a: [Str], b: [Str], options: Options) -> Bool {
   prove every label in sorted_set(b) { sorted_set(a).has(label) }
   proof same_members_sorted(sorted_set(a), sorted_set(b), (x, y) => x < y)
   first.rule == second.rule
+}
+
+// Returns true unless a label gets another caption among the same labels, in another order or with
+// other repeats.
+pub fn captions_ignore_order(a: Trimmed, b: Trimmed, in_a: Size, in_b: Size, width: Int?) -> Bool {
+  proved require identical(a.rule, b.rule)
+    and a.labels.get(in_a) is some(label)
+    and b.labels.get(in_b) == label
+  proved require every label in a.labels { b.labels.has(label) },
+    every label in b.labels { a.labels.has(label) }
+  claim result
+
+  spec first = a.labels.map(original_of)
+  spec second = b.labels.map(original_of)
+  prove every label in first { second.has(label) }
+  prove every label in second { first.has(label) }
+  prove every label in sorted_set(first) { sorted_set(second).has(label) }
+  prove every label in sorted_set(second) { sorted_set(first).has(label) }
+  proof same_members_sorted(sorted_set(first), sorted_set(second), (x, y) => x < y)
+  prove first[in_a] == second[in_b]
+  a.flat(width).captions[in_a] == b.flat(width).captions[in_b]
 }
 
 // The claims on cuts only cover those that `cuts` lists, so here's a case that was worked by hand.

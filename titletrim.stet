@@ -2,6 +2,7 @@
 
 pub module
 
+import unicode
 import ./inner/draft
 import ./inner/flat
 import ./inner/grouping
@@ -61,12 +62,31 @@ pub fn Trimmed.add(edit self, label: Str) {
 // different captions, so adding a label may change the others'. Words are dropped to fit `width`,
 // which is in columns, and a caption that still doesn't fit is marked.
 pub fn Trimmed.flat(self, width: Int? = none) -> FlatList {
+  claim result.captions.size == @labels.size
+  claim every a in 0..@labels.size {
+    every b in 0..@labels.size {
+      if original_of(@labels[a]) == original_of(@labels[b]) {
+        result.captions[a] == result.captions[b]
+      } else {
+        result.captions[a].text != result.captions[b].text
+      }
+    }
+  }
+
+  claim every at, caption in result.captions {
+    if caption.text.is_empty() { original_of(@labels[at]).is_empty() }
+  }
+
+  claim every caption in result.captions {
+    caption.is_too_wide == (width is some(limit) and unicode.display_width(caption.text) > limit)
+  }
+
   originals = @labels.map(original_of)
   flat.list(originals, @rule, width)
 }
 
 // A label that was made by hand may have no original, and it still gets a caption.
-fn original_of(label: Label) -> Text { label.rebuild() else label.short }
+internal fn original_of(label: Label) -> Text { label.rebuild() else label.short }
 
 // The labels that have exactly these headings, as positions in `Trimmed.labels`.
 pub data Group { headings: List<Heading>, positions: List<Size> }

@@ -7,15 +7,32 @@ import ./wording { Wording }
 // What a flat list shows for a label. It's too wide if it couldn't be made to fit the width.
 pub data Caption { text: Text, is_too_wide: Bool }
 
+// Whether this is empty only if the label is, and marked just if it's wider than the width.
+pub spec fn Caption.is_sound(self, label: Str, width: Int?) -> Bool {
+  (label.is_empty() or not @text.is_empty())
+    and @is_too_wide == (width is some(limit) and display_width(@text) > limit)
+}
+
 // One of a label's words, and what follows it up to the next one or the label's end.
 type Part { word: Text, after: Text, is_in_short: Bool = false, is_needed: Bool = false }
 
 // What's been decided so far about a label's caption. `lead` is what the short label has before its
 // first word, and `short_end` is the index of its last one.
-pub type Draft { original: Text, lead: Text, parts: List<Part>, short_end: Size, is_whole: Bool }
+pub type Draft {
+  pub readonly original: Text,
+  lead: Text,
+  parts: List<Part>,
+  short_end: Size,
+  is_whole: Bool,
+}
+  claim every part in @parts { not part.word.is_empty() }
+  claim @is_whole or any part in @parts { part.is_needed }
 
 // `short` is what a rule left of `whole`.
 pub fn Draft.new(whole: Wording, short: Wording) -> Draft {
+  proved require whole.is_in_order()
+  claim result.original == whole.text
+
   var parts = List.filled_by(whole.words.size, at => Part {
     word: whole.word(at),
     after: if at + 1 < whole.words.size { whole.after_word(at) } else { "" },
@@ -25,25 +42,31 @@ pub fn Draft.new(whole: Wording, short: Wording) -> Draft {
   for at, word in short.words {
     edit part = parts[word.index]
     part.is_in_short = true
-    part.is_needed = at == 0
+    if at == 0 { part.is_needed = true }
     next = short.words.get(at + 1)?.index else parts.size
     if next == word.index + 1 { part.after = short.after_word(at) }
   }
 
   lead = short.text[..short.words.first()?.start else 0]
   short_end = short.words.last()?.index else 0
-  Draft { original: whole.text, lead, parts, short_end, is_whole: parts.is_empty() }
+  Draft { original: whole.text, lead, parts, short_end, is_whole: short.words.is_empty() }
 }
 
 pub fn Draft.caption(self, width: Int?) -> Caption {
+  claim result.is_sound(@original, width)
+
   text = if @is_whole { copy @original } else { @text_of(@words_to_show(width)) }
   Caption { text, is_too_wide: width is some(limit) and display_width(text) > limit }
 }
 
 // Returns the indexes of the words that are left once the caption fits, or only needed ones are.
 fn Draft.words_to_show(self, width: Int?) -> List<Size> {
+  claim @is_whole or not result.is_empty()
+
   var shown = List<Size>()
   for at, part in @parts {
+    invariant not shown.is_empty() or every earlier in @parts[..at] { not earlier.is_needed }
+
     if part.is_in_short or part.is_needed { shown.push(at) }
   }
 
@@ -69,6 +92,8 @@ fn Draft.words_to_show(self, width: Int?) -> List<Size> {
 
 // `shown` has the indexes of the words to show, in order.
 fn Draft.text_of(self, shown: [Size]) -> Text {
+  claim shown.is_empty() or not result.is_empty()
+
   var text = copy @lead
   for at, index in shown {
     text.add(@parts[index].word)
@@ -86,6 +111,8 @@ fn Draft.after(self, index: Size, next: Size?) -> Str {
 
 // Gives more to the drafts of some different labels whose captions are the same.
 pub fn tell_apart(edit drafts: [Draft], clash: [Size]) {
+  claim every at, draft in drafts { draft.original == (old drafts)[at].original }
+
   place = first_difference(drafts, clash)
   var is_any_new = false
   for at in clash {
