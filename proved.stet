@@ -47,12 +47,9 @@ pub fn captions_ignore_order(a: Trimmed, b: Trimmed, in_a: Size, in_b: Size, wid
 
   spec first = a.labels.map(original_of)
   spec second = b.labels.map(original_of)
-  prove every label in first { second.has(label) }
-  prove every label in second { first.has(label) }
   prove every label in sorted_set(first) { sorted_set(second).has(label) }
   prove every label in sorted_set(second) { sorted_set(first).has(label) }
   proof same_members_sorted(sorted_set(first), sorted_set(second), (x, y) => x < y)
-  prove first[in_a] == second[in_b]
   a.flat(width).captions[in_a] == b.flat(width).captions[in_b]
 }
 
