@@ -1,5 +1,5 @@
 # titletrim
-A Stet package that removes the wording that sibling labels share and lifts it into headings. It's for browser tabs, chart legends, survey columns and the like.
+A Stet package that removes the wording that sibling labels share and lifts it into headings. It's for browser tabs, chart legends, survey columns and the like. If you have no place for nested headings, use [captions](#captions-for-a-flat-list).
 
 Add it to your program with `stet add PATH/TO/THIS/FOLDER local/titletrim`, and then:
 
@@ -39,6 +39,44 @@ Herons - Wikipedia
 ```
 demo/main.stet also titles a legend, and saves a rule as JSON.
 
+## Captions for a flat list
+For a tab strip, a legend or a row of column names, call `flat`. It gives a title, and a caption for each label. Different labels always get different captions, and you can ask for them to fit a width.
+
+```stet
+import local/titletrim
+
+fn main() {
+  survey = titletrim.trim([
+    "How satisfied are you with your stay - Breakfast",
+    "How satisfied are you with your stay - Room size",
+    "How satisfied are you with your stay - Pool",
+    "How important is each of these - Breakfast",
+    "How important is each of these - Room size",
+    "How important is each of these - Parking",
+  ])
+
+  columns = survey.flat(width: 20)
+  if columns.title is some(title) { Console.print("Title: {title}") }
+  for caption in columns.captions {
+    Console.print(if caption.is_too_wide { "{caption.text} (too wide)" } else { caption.text })
+  }
+}
+```
+```text
+Title: How …
+satisfied … Breakfast (too wide)
+satisfied … Room…
+Pool
+important … Breakfast (too wide)
+important … Room…
+Parking
+```
+A caption starts as the short label, and loses words from its end until it fits, but never its first. Where labels would look the same, each also keeps the first word in which they differ, even one from a heading. If that doesn't help, they're shown whole. A caption that still doesn't fit has `is_too_wide` set, so give it more room if you can: clipping it could make two labels look the same. NOTES.md has the exact rules.
+
+The width is in terminal columns, so "東京" takes 4. Leave it out for no limit. The title is the outermost heading if every label that has a word is under it, and otherwise there's none.
+
+Captions depend on the whole list, so ask for them all again after `add`. With a saved rule, start from `titletrim.Trimmed { labels: [], rule }` and `add` each label.
+
 ## Calls
 | Call | What it gives |
 |-|-|
@@ -47,12 +85,13 @@ demo/main.stet also titles a legend, and saves a rule as JSON.
 | `label.rebuild()` | The original. It's none only for a `Label` that you made or edited yourself. |
 | `trimmed.groups()` | Each group's `headings` and the `positions` of its labels, with subgroups after their parent. |
 | `trimmed.outline()` | The groups as indented text, with a line for each heading and label. A line break in one is shown as "↵". |
+| `trimmed.flat(width)` | A `FlatList`, which has an optional `title`, and `captions` in the labels' order. Each has its `text` and `is_too_wide`. |
 | `rule.apply(text)` | A later label, trimmed by the headings that it fits. The rule doesn't change. |
 | `trimmed.add(text)` | The same, added to `labels`. To get new headings, call `trim` again. |
 
 A heading has a `start`, `middles` and an `end`, and `"{heading}"` shows it with "…" where its labels differ. A lifted middle leaves " … " in the short label, so "Sales in 2020 for region North" can become "2020 … North" under "Sales in … for region …".
 
-Labels in *different* groups may have the same short text. If you'll show one flat list under one title, as in a legend, set `subgroup_levels: 0`.
+Labels in *different* groups may have the same short text. If you'll show one flat list, as in a legend, use [captions](#captions-for-a-flat-list).
 
 Save a rule with `json.encode_deep(rule)`, and read it with `json.decode<titletrim.Rule>(text)`. Labels and headings can be saved as JSON too. Saving fails with `TooDeep` if subgroups nest more than about 250 deep, which takes a `subgroup_levels` as large.
 
@@ -92,11 +131,20 @@ These are proved for every call that returns, both of `trim` and of `apply` with
 - `trim` returns every label in its place, just as its rule would trim it.
 - The same labels give the same rule, whatever their order and however often each is repeated.
 
+These are proved for every call of `flat` that returns, with any rule and at any width. A label counts as its original, or as its short text if you've edited it so that it can't be rebuilt.
+- There's one caption for each label. Different labels have different captions, and a repeated label has the same one each time.
+- A caption is empty only if its label was.
+- A caption is marked too wide exactly when it's wider than the width. That words are dropped to make it fit is only tested.
+- With the same rule, a label's caption doesn't depend on the labels' order or on how often each is repeated.
+
 The proofs on cuts and words start from a label's visible characters. Dividing the text into those, so that an accent stays with its letter and an emoji stays whole, is only tested. So are the small functions that say which characters are letters, digits, spaces, separators, brackets and parts of arrows, which the claims share with the code. All but the last two are tried on every character that Unicode has assigned.
 
 These are only tested, on examples and generated labels:
 - The other words and numbers stay whole: abbreviations such as `U.S.A.` and `M.Sc.`, grouped digits such as `12 500`, `1e-5`, `1 1/2`, `-$5`, `-.5`, closing quotation marks, other symbols, rarer hyphens, and a phrase that's part of a word, as in `student(s)`. The cuts in odd text are compared with a plain model, in tests/unbroken.tests.
 - Each subgroup saves enough, and the labels that are left out of subgroups share no one beginning, middle or ending that would. That what *all* labels share is lifted is tested only on examples. A package that trimmed nothing would satisfy the proofs. The grouping is greedy, so it may not be the one that saves the most.
-- `groups`, `outline` and JSON are right, and no input causes a panic.
+- The title is right, and a caption shows the right words, each of them whole. Both are compared with a plain model, in tests/plain_captions.tests. Showing every label whole would satisfy the proofs.
+- `groups`, `outline` and JSON are right, `flat` always finishes, and no input causes a panic.
 
 10,000 labels take about a third of a second. The time grows with the number of labels times the number of headings, so 100,000 labels with 20,000 headings can take half a minute. It can also grow with the square of a label's length, so two labels of 70 KB can take a few seconds.
+
+Captions usually take no longer than trimming. Labels that keep clashing take another round for each word that they need. With subgroups off, 10,000 labels of 100 words that needed 100 rounds took 3 seconds, which was 15 times as long as trimming them.

@@ -1,7 +1,7 @@
 // Trims some browser tabs, a chart's legend and a survey's columns.
 
 import json
-import titletrim { Options, Rule }
+import titletrim { Rule }
 
 fn show_tabs() {
   var tabs = titletrim.trim([
@@ -18,7 +18,7 @@ fn show_tabs() {
   Console.print(tabs.outline())
 }
 
-// A legend has one title, so it asks for no subgroups.
+// A legend is flat, so it has one title, and captions that fit its width.
 fn show_legend() {
   series = [
     "Mean temperature in Oslo measured at 06:00 (°C)",
@@ -26,11 +26,9 @@ fn show_legend() {
     "Mean temperature in New York measured at 06:00 (°C)",
   ]
 
-  legend = titletrim.trim(series, Options { subgroup_levels: 0 })
-  for group in legend.groups() {
-    for heading in group.headings { Console.print("Title: {heading}") }
-    for at in group.positions { Console.print("Line {at}: {legend.labels[at].short}") }
-  }
+  legend = titletrim.trim(series).flat(width: 16)
+  if legend.title is some(title) { Console.print("Title: {title}") }
+  for at, caption in legend.captions { Console.print("Line {at}: {caption.text}") }
 }
 
 // The rule is saved, so that next year's columns get the same names.

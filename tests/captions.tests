@@ -10,7 +10,9 @@ fn shown(list: FlatList) -> List<Text> {
 fn title_of(list: FlatList) -> Text? { list.title.map(heading => "{heading}") }
 
 fn trimmed_by(rule: Rule, labels: [Text]) -> Trimmed {
-  Trimmed { labels: labels.map(label => rule.apply(label)), rule }
+  var result = Trimmed { labels: [], rule }
+  for label in labels { result.add(label) }
+  result
 }
 
 fn rule_of(heading: Heading) -> Rule {
