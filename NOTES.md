@@ -1,7 +1,8 @@
 # Notes
 
 ## Open questions
-None.
+- Should a name that's only spaces and separators, such as the band "!!!", count as a word? It could then be all that's left of "!!! - Wikipedia", which rule 3 forbids. So it's never parted, but it isn't a word.
+- Should a name count where it's only part of a longer word? It does now, since "New York's" and "New York-based" mustn't be parted. So "New York" also keeps "New Yorker" whole, and "Team 1" keeps "Team 12" whole.
 
 ## Rules that must always hold
 1. I can always get my label back, byte for byte, from its headings and its short label.
@@ -13,6 +14,8 @@ None.
 7. Two different labels never have the same caption, anywhere in the list and at any width.
 8. A caption never shows part of a word, a number or a bracketed phrase, and is empty only if its label was. It fits the width unless it's marked too wide.
 9. A label's caption doesn't depend on the order of the labels, or on how often each is repeated.
+10. Neither trimming nor a caption ever parts a name that I listed.
+11. The order of the names makes no difference, and with no names, every answer is what it was before there were any.
 
 ## Other rules
 ### Trimming
@@ -39,6 +42,15 @@ None.
 - Up to three digits before a fraction are part of it, as in "1 1/2". A dash just after "=" or ":" is a sign, as in "x=-inf".
 - A phrase in round or angle brackets that touches a word is part of it, so "Revenue(USD)" isn't cut.
 - Where a label could join several subgroups, the one that saves most for each label gets it. A later label goes under the first heading that fits, in that same order.
+
+### Names
+- Wherever a label has a name's exact text, the name is one word, together with any word, number, bracketed phrase or other name that it overlaps. A name never splits one of those.
+- Names that only touch stay separate words.
+- Spaces and separators at a name's own ends are part of it, so "Yahoo!" keeps its "!" even at the end of a label. They aren't stripped: "New York " isn't in "Rents in New York".
+- A name that starts or ends inside a visible character, as before an accent, takes all of that character.
+- A name with no word in it is kept whole as a separator, unless it overlaps a word.
+- The rule keeps every name, even those that no label had, for later labels and for captions. It's saved with them sorted, and without repeats or an empty one. With no names, it's saved with no `names` field.
+- A rule that's written by hand may have any list of names, in any order.
 
 ### Captions
 - The title is the outermost heading, if every label that has a word is under it. Otherwise there's none, and there's none if no label has a word.
