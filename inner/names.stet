@@ -1,0 +1,35 @@
+// Finds the caller's names in a label.
+
+import ./grouping { sorted_set }
+
+// The names to keep whole. They're sorted so that a search needn't try each one.
+pub type Names { pub readonly sorted: List<Text> }
+
+pub fn Names.new(listed: [Str] = []) -> Names {
+  Names { sorted: sorted_set(listed).filter(name => not name.is_empty()).map(name => "{name}") }
+}
+
+// Returns, for each byte of a text, whether a cut just before it would part a name.
+pub fn Names.inner_bytes(self, text: [u8]) -> List<Bool> {
+  var is_inner = List.filled(text.size, false), reach = 0
+  if @sorted.is_empty() { return is_inner }
+  for at in 0..text.size {
+    is_inner[at] = at < reach
+    reach = max(reach, at + @longest_at_start(text[at..]))
+  }
+
+  is_inner
+}
+
+// Returns the size of the longest name that a text starts with, or 0 if there's none.
+fn Names.longest_at_start(self, text: [u8]) -> Size {
+  var rest = text
+  while not rest.is_empty() {
+    // Every name that `rest` starts with sorts no later than this one, so this starts with it too.
+    nearest = @sorted.get(@sorted.partition_point(name => name.bytes <= rest) - 1) else break
+    rest = rest.common_prefix(nearest.bytes)
+    if rest.size == nearest.size { return rest.size }
+  }
+
+  0
+}
