@@ -1,10 +1,12 @@
 // Finds a label's words, which are the parts that no cut may split. A number counts as a word,
-// and so does a bracketed phrase. Whatever lies between two words is a separator.
+// and so does a bracketed phrase or one of the caller's names. Whatever lies between two words is a
+// separator.
 
 part word_proofs
 
 import unicode
 import ./brackets
+import ./names { Names }
 
 // Where a word is in its label, in bytes. `index` counts the words before it in the original label,
 // and doesn't change when that's trimmed.
@@ -48,7 +50,7 @@ type Kind = word | space | mark
 pub type Cell { start: Size, char: Char, kind: Kind, begins_word: Bool = false }
 
 // Returns the words of a label, in order.
-pub fn find(text: Str, cuts_at_hyphens: Bool) -> List<Word> {
+pub fn find(text: Str, cuts_at_hyphens: Bool, names: Names = Names()) -> List<Word> {
   claim are_in_order(result, text.size)
   spec plain = cells_of(text)
   claim every word in result {
@@ -69,41 +71,41 @@ pub fn find(text: Str, cuts_at_hyphens: Bool) -> List<Word> {
     unbreakable_is_joined(plain, phrased, cells, at, cuts_at_hyphens)
   }
 
-  words = join_cells(cells, text.size)
+  words = join_cells(cells, names.inner_bytes(text))
   prove every word in words { is_more_than_separators(plain, word) }
 
   words
 }
 
-fn join_cells(cells: [Cell], text_size: Size) -> List<Word> {
-  proved require are_laid_out(cells, text_size)
-  claim are_in_order(result, text_size)
-  claim every word in result {
-    is_start(cells, word.start) and is_end(cells, text_size, word.end)
+// Divides a label wherever a cut would split nothing, and returns the pieces that are words. A name
+// that's only spaces and separators isn't one, or it could be all that's left of a label.
+fn join_cells(cells: [Cell], is_in_name: [Bool]) -> List<Word> {
+  proved require are_laid_out(cells, is_in_name.size)
+  claim are_in_order(result, is_in_name.size)
+
+  var words = List<Word>(), start = 0, is_word = false
+  for at, cell in cells {
+    if not continues_word(cells, at) and not is_in_name[cell.start] {
+      if is_word {
+        words.push(Word { start, end: cell.start, index: words.size })
+      }
+
+      start = cell.start
+      is_word = false
+    }
+
+    if cell.kind is :word { is_word = true }
   }
 
-  var words = List<Word>()
-  for at, cell in cells {
-    invariant are_in_order(words, offset_of(cells, text_size, at))
-    invariant every word in words { is_start(cells, word.start) }
-    invariant every word in words {
-      is_end(cells, text_size, word.end) or word.end == offset_of(cells, text_size, at)
-    }
-
-    invariant if at > 0 and cells[at - 1].kind is :word {
-      words.last()?.end == offset_of(cells, text_size, at)
-    }
-
-    if cell.kind is not :word { continue }
-    end = cells.get(at + 1)?.start else text_size
-    if edit words.last() is some(word) and word.end == cell.start and not cell.begins_word {
-      word.end = end
-    } else {
-      words.push(Word { start: cell.start, end, index: words.size })
-    }
+  if is_word {
+    words.push(Word { start, end: is_in_name.size, index: words.size })
   }
 
   words
+}
+
+fn continues_word(cells: [Cell], at: Size) -> Bool {
+  cells.get(at - 1)?.kind == :word and cells[at].kind is :word and not cells[at].begins_word
 }
 
 // Returns the visible characters of a label.

@@ -274,3 +274,44 @@ test "no formatting character hides the digit or the bracket after it" {
     for whole in ["1,5", "1 500", "(a b)"] { expect words_of("{char}{whole}").size == 1 }
   }
 }
+
+fn words_with(text: Str, names: [Text]) -> List<Text> {
+  find(text, false, Names(names)).map(word => "{text[word.start..word.end]}")
+}
+
+test "a name is one word, with the spaces and separators in it and at its ends" {
+  name = each("New York", "AC/DC", "Bonaire, Saba", "Yahoo!", " York ", "a … b")
+  expect words_with(name, [name]) == [name]
+  expect words_with("in, {name}, then {name}", [name]) == ["in", name, "then", name]
+}
+
+test "a name doesn't change which marks the word beside it keeps" {
+  expect words_of("in, - Other -") == ["in,", "Other"]
+  expect words_with("in, - Other -, then - Other -", ["- Other -"])
+    == ["in,", "- Other -", "then", "- Other -"]
+}
+
+test "a name takes in any word, number or phrase that it overlaps" {
+  word =
+    each("New York's", "ex-New York", "New Yorker", "Gate 1 500", "(to New) York", "(New York a)")
+  expect words_with("a {word} z", ["New York", "Gate 1", ") York"]) == ["a", word, "z"]
+}
+
+test "names that overlap are one word, and those that only touch aren't" {
+  expect words_with("New York Times sales", ["New York", "York Times"])
+    == ["New York Times", "sales"]
+  expect words_with("a - b", ["a -", "- b"]) == ["a - b"]
+  expect words_with("a - b", ["a -", " b"]) == ["a -", " b"]
+  expect words_with("Yahoo!Mail", ["Yahoo!"]) == ["Yahoo!", "Mail"]
+}
+
+test "a name takes all of each visible character that it has a part of" {
+  expect words_with("a\r\nb", ["a\r"]) == ["a\r\n", "b"]
+  expect words_with("a \u{301}b", ["\u{301}b"]) == ["a", " \u{301}b"]
+  expect words_with("\u{200e}a b c", ["\u{200e}a b"]) == ["\u{200e}a b", "c"]
+}
+
+test "a name with no word in it isn't one, but can be part of one" {
+  expect words_with("!!! - Wikipedia", ["!!!", " ", "-"]) == ["Wikipedia"]
+  expect words_with("Wham! - live", ["! -"]) == ["Wham! -", "live"]
+}
