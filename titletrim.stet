@@ -7,6 +7,7 @@ import ./inner/draft
 import ./inner/flat
 import ./inner/grouping
 import ./inner/heading
+import ./inner/names { Names }
 import ./inner/rule
 import ./inner/wording { Wording }
 import ./inner/words { cells_of, splits_nothing }
@@ -29,14 +30,14 @@ pub fn trim(labels: [Str], options: Options = Options {}) -> Trimmed {
   claim every at, label in result.labels { label.short.is_empty() == labels[at].is_empty() }
   claim every at, label in result.labels {
     every cut in rule.cuts(label.headings, label.short) {
-      Wording(labels[at], options.cuts_at_hyphens).is_edge(cut)
+      Wording(labels[at], options.cuts_at_hyphens, Names(options.names)).is_edge(cut)
         and splits_nothing(cells_of(labels[at]), labels[at].size, cut, options.cuts_at_hyphens)
     }
   }
 
   claim every at, label in result.labels {
     label.short == labels[at]
-      or Wording(labels[at], options.cuts_at_hyphens).has_word_in(label.short)
+      or Wording(labels[at], options.cuts_at_hyphens, Names(options.names)).has_word_in(label.short)
   }
 
   claim every a in 0..labels.size {

@@ -1,6 +1,7 @@
 // Chooses the headings for a set of labels.
 
 import ./common
+import ./names { Names }
 import ./ranking { Ranking }
 import ./rule { Branch, Rule }
 import ./wording { Wording }
@@ -17,6 +18,9 @@ pub data Options {
 
   // Whether a hyphen separates words, as in "prod-eu-web", or is inside one, as in "Non-smoker".
   cuts_at_hyphens: Bool = false,
+
+  // Names to keep whole, such as "Costa Rica". Each counts as one word wherever a label has it.
+  names: List<Text> = [],
 }
 
 pub fn learn(texts: [Str], options: Options) -> Rule { rule_for(sorted_set(texts), options) }
@@ -34,11 +38,13 @@ pub fn sorted_set(texts: [Str]) -> List<Str> {
 }
 
 fn rule_for(distinct: [Str], options: Options) -> Rule {
+  names = Names(options.names)
+
   // A blank label shouldn't stop the others from sharing a heading.
-  var labels = distinct.map(text => Wording(text, options.cuts_at_hyphens))
+  var labels = distinct.map(text => Wording(text, options.cuts_at_hyphens, names))
   labels.retain(label => not label.words.is_empty())
 
-  Rule(top_branches(labels, options), options.cuts_at_hyphens)
+  Rule(top_branches(labels, options), options.cuts_at_hyphens, names)
 }
 
 // What all the labels share is lifted however little it saves.

@@ -9,6 +9,12 @@ pub fn Names.new(listed: [Str] = []) -> Names {
   Names { sorted: sorted_set(listed).filter(name => not name.is_empty()).map(name => "{name}") }
 }
 
+// A rule that was written by hand may have its names in any order.
+pub Names is StandIn {
+  fn stand_in(self) -> List<Text> { copy @sorted }
+  fn from_stand_in(take listed: List<Text>) -> Names? { Names(listed) }
+}
+
 // Returns, for each byte of a text, whether a cut just before it would part a name.
 pub fn Names.inner_bytes(self, text: [u8]) -> List<Bool> {
   var is_inner = List.filled(text.size, false), reach = 0

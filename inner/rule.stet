@@ -5,6 +5,7 @@
 
 import json { Json }
 import ./heading { Heading }
+import ./names { Names }
 import ./wording { Wording }
 import ./words { cells_of, is_more_than_separators, splits_nothing }
 
@@ -46,13 +47,18 @@ spec fn origin(headings: [Heading], short: [u8], at: Int) -> Int {
 // A heading, and the branches for the subgroups under it.
 pub data Branch { heading: Heading, branches: List<Branch> = [] }
 
-pub type Rule { cuts_at_hyphens: Bool, branches: List<Branch> }
+// `names` is none if there aren't any, so that it's left out when the rule is saved.
+pub type Rule { cuts_at_hyphens: Bool, names: Names?, branches: List<Branch> }
 
 // A rule that's read needs no checking, since `apply` tests each cut on the label itself.
 pub Rule is Json
 
-internal fn Rule.new(take branches: List<Branch>, cuts_at_hyphens: Bool) -> Rule {
-  Rule { cuts_at_hyphens, branches }
+internal fn Rule.new(
+  take branches: List<Branch>,
+  cuts_at_hyphens: Bool,
+  take names: Names = Names(),
+) -> Rule {
+  Rule { cuts_at_hyphens, names: if names.sorted.is_empty() { none } else { names }, branches }
 }
 
 // Trims a label by the first heading that fits it, then by the first under that one, and so on. A
@@ -62,7 +68,7 @@ pub fn Rule.apply(self, label: Str) -> Label {
   claim result.short.is_empty() == label.is_empty()
 
   // Every cut is at the edge of a word, and a label that's trimmed keeps all of at least one.
-  spec whole = Wording(label, @cuts_at_hyphens)
+  spec whole = Wording(label, @cuts_at_hyphens, @names else Names())
   claim every cut in cuts(result.headings, result.short) { whole.is_edge(cut) }
   claim result.short == label or whole.has_word_in(result.short)
   claim every word in whole.words { is_more_than_separators(cells_of(label), word) }
@@ -82,7 +88,9 @@ pub fn Rule.apply(self, label: Str) -> Label {
 }
 
 // A label with the words that this rule finds in it.
-internal fn Rule.wording_of(self, label: Str) -> Wording { Wording(label, @cuts_at_hyphens) }
+internal fn Rule.wording_of(self, label: Str) -> Wording {
+  Wording(label, @cuts_at_hyphens, @names else Names())
+}
 
 // Returns the headings that a label goes under, and what they leave of its text and its words.
 internal fn Rule.shorten(self, take label: Wording) -> (List<Heading>, Wording) {

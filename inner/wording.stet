@@ -1,5 +1,6 @@
 // A label's text together with the places where it may be cut.
 
+import ./names { Names }
 import ./words { Word }
 
 // A label's words are found once, and what's left after a cut inherits them. Finding them again
@@ -34,10 +35,10 @@ pub spec fn Wording.spelling_of(self, word: Word) -> [u8] {
   if word.start <= word.end <= @text.size { @text.bytes[word.start..word.end] } else { [] }
 }
 
-pub fn Wording.new(text: Str, cuts_at_hyphens: Bool = false) -> Wording {
+pub fn Wording.new(text: Str, cuts_at_hyphens: Bool = false, names: Names = Names()) -> Wording {
   claim result.is_in_order()
 
-  Wording { text, words: words.find(text, cuts_at_hyphens) }
+  Wording { text, words: words.find(text, cuts_at_hyphens, names) }
 }
 
 pub fn Wording.word(self, at: Size) -> Str { @text[@words[at].start..@words[at].end] }

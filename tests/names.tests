@@ -1,0 +1,100 @@
+// Examples of names to keep whole, using only what a caller can see.
+
+import json
+import titletrim { Options, Rule, trim }
+
+fn outline(labels: [Text], names: [Text]) -> List<Text> {
+  trim(labels, Options { names }).outline().lines().map(line => "{line}")
+}
+
+fn captions(labels: [Text], options: Options, width: Int) -> List<Text> {
+  trim(labels, options).flat(width).captions.map(caption => {
+    caption.text + if caption.is_too_wide { " (too wide)" } else { "" }
+  })
+}
+
+const gdp: List<Text> = ["GDP - United States", "GDP - United Kingdom"]
+
+test "a name stays whole in the short label" {
+  expect outline(gdp, ["United States", "United Kingdom"])
+    == ["GDP - …", "  United States", "  United Kingdom"]
+  expect outline(gdp, []) == ["GDP - United …", "  States", "  Kingdom"]
+}
+
+test "a name in one label stops the others from sharing a part of it" {
+  expect outline(["Population of North Korea", "Population of South Korea"], ["South Korea"])
+    == ["Population of …", "  North Korea", "  South Korea"]
+}
+
+test "a name goes whole into a heading" {
+  expect outline(["New York rents", "New York wages"], ["New York"])
+    == ["New York …", "  rents", "  wages"]
+}
+
+test "names that overlap count as one word" {
+  expect outline(["New York Times sales", "New Delhi Times sales"], ["New York", "York Times"])
+    == ["… sales", "  New York Times", "  New Delhi Times"]
+}
+
+test "a name has to match exactly, and an empty one does nothing" {
+  expect outline(["Rents in new york", "Rents in new jersey"], ["New York", ""])
+    == ["Rents in new …", "  york", "  jersey"]
+}
+
+test "a name isn't cut at its hyphen" {
+  options = Options { cuts_at_hyphens: true, names: ["us-east"] }
+  expect trim(["prod-us-east-web", "prod-us-west-web"], options).outline()
+    == "prod-…-web\n  us-east\n  us-west\n"
+}
+
+test "a caption shows a name whole" {
+  expect captions(
+    ["Costa Rica exports by year", "Chile imports"],
+    Options { names: ["Costa Rica"] },
+    10,
+  ) == ["Costa Rica… (too wide)", "Chile…"]
+}
+
+test "a clash brings back a whole name" {
+  options = Options { subgroup_levels: 0, names: ["New York", "New Delhi"] }
+  expect captions(["Flights to New York today", "Flights to New Delhi today", "Home"], options, 10)
+    == ["Flights … New York… (too wide)", "Flights … New Delhi… (too wide)", "Home"]
+}
+
+test "a caption drops a name whole" {
+  expect captions(["Tea of Sri Lanka", "Other"], Options { names: ["Sri Lanka"] }, 12)
+    == ["Tea of…", "Other"]
+}
+
+test "a name's closing mark doesn't go in a heading" {
+  expect outline(["Ask Yahoo!", "Ask Wham!"], ["Yahoo!"]) == ["Ask …", "  Yahoo!", "  Wham!"]
+}
+
+test "a name with no word in it is never all that's left of a label" {
+  expect outline(["Live: !!!", "Live: Queen"], ["!!!"]) == ["Live: !!!", "Live: Queen"]
+}
+
+test "a later label keeps a name that the first ones didn't have, even after the rule is saved" {
+  rule = trim(gdp, Options { names: ["United Arab Emirates"] }).rule
+  loaded = json.decode<Rule>(json.encode_deep(rule))
+  for later in [rule, loaded] {
+    expect later.apply("GDP - United Provinces").short == "Provinces"
+    expect later.apply("GDP - United Arab Emirates").short == "GDP - United Arab Emirates"
+  }
+}
+
+test "a rule is saved with its names in order, and as it was before if it has none" {
+  expect json.encode_deep(trim([], Options { names: ["b c", "", "a", "b c"] }).rule)
+    == `{"cuts_at_hyphens":false,"names":["a","b c"],"branches":[]}`
+
+  expect json.encode_deep(trim([], Options { names: [""] }).rule)
+    == `{"cuts_at_hyphens":false,"branches":[]}`
+}
+
+test "a rule that was written by hand may have any list of names" {
+  loaded = json.decode<Rule>(
+    `{"cuts_at_hyphens":false,"names":["a z","","z","a b","a z"],"branches":[{"heading":{"start":"a "}}]}`
+  )
+
+  expect ["a b", "a m", "a z"].map(label => loaded.apply(label).short) == ["a b", "m", "a z"]
+}
