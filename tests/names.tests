@@ -98,3 +98,11 @@ test "a rule that was written by hand may have any list of names" {
 
   expect ["a b", "a m", "a z"].map(label => loaded.apply(label).short) == ["a b", "m", "a z"]
 }
+
+test "1,000 names are kept whole in 10,000 labels" {
+  names = List.filled_by(1000, at => "North Site {at} Depot")
+  labels = List.filled_by(10_000, at => "Output in {2000 + at / 1000}: {names[at % 1000]}")
+  for at, label in trim(labels, Options { names }).labels {
+    expect label.headings.map(heading => "{heading}") == ["Output in …", "…: {names[at % 1000]}"]
+  }
+}
