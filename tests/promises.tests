@@ -1,5 +1,6 @@
 // Tries the package's promises on generated labels, using only what a caller can see. The one
-// exception is that the model of captions is given the package's own words for odd text.
+// exception is that the models of captions and names are given the package's own words for odd
+// text.
 
 import json
 import random
@@ -7,6 +8,7 @@ import titletrim { Heading, Label, Options, Rule, Trimmed, trim }
 import unicode
 import ../inner/words
 import ./plain_captions { Known }
+import ./plain_names { Span }
 import ./unbroken
 
 // Labels are made from these, so the test knows where a cut may fall without asking the package.
@@ -184,15 +186,20 @@ test "the labels' order and repeats make no difference" (sample: Sample) {
 
 test "every heading has two different labels, and a subgroup's saves enough" (sample: Sample) {
   texts = Set.of(sample.texts().filter(text => not text.is_empty())).keys()
-  labels = trim(texts, sample.options()).labels
+  expect_worthwhile_headings(texts, sample.options())
+}
+
+// The texts have to be different, and each has to have a word.
+fn expect_worthwhile_headings(texts: [Text], options: Options) {
+  labels = trim(texts, options).labels
   for label in labels {
-    expect label.headings.size <= sample.subgroup_levels + 1
+    expect label.headings.size <= options.subgroup_levels + 1
     for depth, heading in label.headings {
       size = labels.count(other => other.headings.starts_with(label.headings[..depth + 1]))
       expect size >= 2
-      expect sample.lifts_middles or heading.middles.is_empty()
+      expect options.lifts_middles or heading.middles.is_empty()
       if depth == 0 and size == labels.size { continue }
-      expect (size - 1) * columns_saved(heading) >= sample.min_saving
+      expect (size - 1) * columns_saved(heading) >= options.min_saving
     }
   }
 }
@@ -429,4 +436,80 @@ test "captions of odd text are those of a plain model" (sample: Sample, width: W
   })
 
   expect_plain_captions(all, trim(texts, sample.options()), width)
+}
+
+// Names are any runs of the labels' own characters, so they start and end in all kinds of places.
+fn names_from(texts: [Text], edit rng: random.Rng) -> List<Text> {
+  List.filled_by(rng.below(6), _ => {
+    chars = (rng.choice(texts) else "").char_list()
+    from = rng.below(chars.size + 1)
+    chars[from..].first_items(rng.below(12)).map(char => "{char}").join("")
+  })
+}
+
+fn made_with_names(text: Str, options: Options) -> Made {
+  plain =
+    words.find(text, options.cuts_at_hyphens).map(word => Span { start: word.start, end: word.end })
+  found = plain_names.words(text, plain, options.names)
+  Made { text, starts: found.map(word => word.start), ends: found.map(word => word.end) }
+}
+
+// Checks that each cut, and each edge of a word in a caption, is one of the model's, and that none
+// of those is inside a name.
+fn expect_names_stay_whole(texts: [Text], plain: Options, width: Int?, edit rng: random.Rng) {
+  options = Options { ..plain, names: names_from(texts, edit rng) }
+  all = texts.map(text => made_with_names(text, options))
+  result = trimmed_in_two(texts, texts.size - rng.below(min(texts.size, 3) + 1), options)
+  for at, made in all {
+    for name in plain_names.places(made.text, options.names) {
+      expect not (made.starts + made.ends).any(edge => name.start < edge < name.end)
+    }
+
+    // A label's own ends aren't cuts, and may be separators.
+    edges = Made { ..made, starts: made.starts + [0], ends: made.ends + [made.text.size] }
+    expect_promises(edges, result.labels[at])
+    expect_promises_of_any(made.text, options.cuts_at_hyphens, result.labels[at])
+  }
+
+  expect_plain_captions(all, result, width)
+
+  worded = all.filter(made => not made.starts.is_empty()).map(made => made.text)
+  expect_worthwhile_headings(Set.of(worded).keys(), options)
+}
+
+test "no name is parted, and the other promises still hold" (
+  sample: Sample,
+  seed: u64,
+  width: Width?,
+) {
+  var rng = random.new(seed)
+  expect_names_stay_whole(sample.texts(), sample.options(), width, edit rng)
+  expect_names_stay_whole(sample.odd_texts(), sample.options(), width, edit rng)
+}
+
+test "no name is parted among labels that often clash" (seed: u64, width: Width?) {
+  var rng = random.new(seed)
+  texts = List.filled_by(rng.below(20), _ => crowded_label(edit rng).text)
+  options = Options { min_saving: rng.below(8), subgroup_levels: rng.below(4) }
+  expect_names_stay_whole(texts, options, width, edit rng)
+}
+
+test "the names' order, repeats, an empty name and saving make no difference" (
+  sample: Sample,
+  seed: u64,
+) {
+  var rng = random.new(seed)
+  texts = sample.texts()
+  names = names_from(texts, edit rng)
+  first = trim(texts, Options { ..sample.options(), names })
+  again = trim(texts, Options {
+    ..sample.options(),
+    names: names.reversed() + [""] + names.first_items(2),
+  })
+
+  expect again.labels == first.labels
+  expect json.encode_deep(again.rule) == json.encode_deep(first.rule)
+
+  loaded = json.decode<Rule>(json.encode_deep(first.rule))
+  expect texts.map(text => loaded.apply(text)) == first.labels
 }
