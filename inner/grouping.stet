@@ -75,12 +75,16 @@ fn subgroups(labels: [Wording], levels: Size, options: Options) -> List<Branch> 
     if (members.size - 1) * heading.saving() < options.min_saving { continue }
 
     // The rule will give this heading every remaining label that it fits, suggested or not.
-    var shorts = List<Wording>()
+    var fitting = List<Size>(), shorts = List<Wording>()
     for at, label in labels {
       if ranking.is_taken[at] { continue }
       shorts.push(heading.shorten(label) else continue)
-      ranking.take_label(at)
+      fitting.push(at)
     }
+
+    // A suggested label doesn't fit if its middle comes just after a name that ends with " …".
+    if shorts.size < 2 or (shorts.size - 1) * heading.saving() < options.min_saving { continue }
+    for at in fitting { ranking.take_label(at) }
 
     // allow(may-not-terminate): `levels` falls with each call.
     branches.push(Branch { heading, branches: subgroups(shorts, levels - 1, options) })

@@ -74,6 +74,17 @@ test "a name with no word in it is never all that's left of a label" {
   expect outline(["Live: !!!", "Live: Queen"], ["!!!"]) == ["Live: !!!", "Live: Queen"]
 }
 
+test "a name that ends like a gap doesn't leave another label alone under a heading" {
+  labels: List<Text> = [
+    "Wait …, compared directly with milk",
+    "Rain, compared directly with snow",
+    "Other",
+  ]
+  expect outline(labels, ["Wait …"]) == labels
+  expect outline(labels + ["Ice, compared directly with fog"], ["Wait …"])
+    == [labels[0], "Other", "…, compared directly with …", "  Rain … snow", "  Ice … fog"]
+}
+
 test "a later label keeps a name that the first ones didn't have, even after the rule is saved" {
   rule = trim(gdp, Options { names: ["United Arab Emirates"] }).rule
   loaded = json.decode<Rule>(json.encode_deep(rule))

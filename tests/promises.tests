@@ -494,6 +494,18 @@ test "no name is parted among labels that often clash" (seed: u64, width: Width?
   expect_names_stay_whole(texts, options, width, edit rng)
 }
 
+// A gap can't follow a name that ends with " …", which no other word does.
+test "names that look like a part of a gap break no promise" (seed: u64, width: Width?) {
+  var rng = random.new(seed)
+  parts: List<Text> = ["a", "b", " …", "… ", ", ", " ", ", compared "]
+  texts = List.filled_by(rng.below(8), _ => {
+    List.filled_by(rng.below(10), _ => copy parts[rng.below(parts.size)]).join("")
+  })
+
+  options = Options { min_saving: rng.below(8), subgroup_levels: rng.below(4) }
+  expect_names_stay_whole(texts, options, width, edit rng)
+}
+
 test "the names' order, repeats, an empty name and saving make no difference" (
   sample: Sample,
   seed: u64,
