@@ -3,8 +3,9 @@
 // This file is only here for its proofs, and the package's users can't import it.
 
 import ./inner/grouping { sorted_set }
+import ./inner/names { Names, parts_a_name }
 import ./inner/rule { cuts }
-import ./titletrim { Heading, Options, Rule, Trimmed, original_of, trim }
+import ./titletrim { Heading, Label, Options, Rule, Trimmed, original_of, trim }
 
 // Returns true if a label comes back from being trimmed and rebuilt.
 pub fn is_rebuilt(rule: Rule, label: Text) -> Bool {
@@ -33,6 +34,28 @@ pub fn order_is_ignored(a: [Str], b: [Str], options: Options) -> Bool {
   prove every label in sorted_set(b) { sorted_set(a).has(label) }
   proof same_members_sorted(sorted_set(a), sorted_set(b), (x, y) => x < y)
   first.rule == second.rule
+}
+
+// Returns true unless the same names, in another order or with other repeats or empty ones, give
+// another rule or other labels.
+pub fn order_of_names_is_ignored(labels: [Str], options: Options, names: List<Text>) -> Bool {
+  proved require every name in names { name.is_empty() or options.names.has(name) },
+    every name in options.names { name.is_empty() or names.has(name) }
+  claim result
+
+  proof same_members_sorted(Names(names).sorted, Names(options.names).sorted, (x, y) => x < y)
+  first = trim(labels, options)
+  second = trim(labels, Options { ..options, names })
+  first.rule == second.rule and first.labels == second.labels
+}
+
+// Returns a label that arrived after the rule was made, in which no name was parted either.
+pub fn later_label(labels: [Str], options: Options, later: Str) -> Label {
+  claim every cut in cuts(result.headings, result.short) {
+    not parts_a_name(options.names, later, cut)
+  }
+
+  trim(labels, options).rule.apply(later)
 }
 
 // Returns true unless a label gets another caption among the same labels, in another order or with

@@ -7,7 +7,7 @@ import ./inner/draft
 import ./inner/flat
 import ./inner/grouping
 import ./inner/heading
-import ./inner/names { Names }
+import ./inner/names { Names, parts_a_name }
 import ./inner/rule
 import ./inner/wording { Wording }
 import ./inner/words { cells_of, splits_nothing }
@@ -32,6 +32,12 @@ pub fn trim(labels: [Str], options: Options = Options {}) -> Trimmed {
     every cut in rule.cuts(label.headings, label.short) {
       Wording(labels[at], options.cuts_at_hyphens, Names(options.names)).is_edge(cut)
         and splits_nothing(cells_of(labels[at]), labels[at].size, cut, options.cuts_at_hyphens)
+    }
+  }
+
+  claim every at, label in result.labels {
+    every cut in rule.cuts(label.headings, label.short) {
+      not parts_a_name(options.names, labels[at], cut)
     }
   }
 

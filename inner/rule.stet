@@ -5,7 +5,7 @@
 
 import json { Json }
 import ./heading { Heading }
-import ./names { Names }
+import ./names { Names, parts_a_name }
 import ./wording { Wording }
 import ./words { cells_of, is_more_than_separators, splits_nothing }
 
@@ -61,6 +61,10 @@ internal fn Rule.new(
   Rule { cuts_at_hyphens, names: if names.sorted.is_empty() { none } else { names }, branches }
 }
 
+internal spec fn Rule.listed_names(self) -> [Text] {
+  if @names is some(names) { names.sorted } else { [] }
+}
+
 // Trims a label by the first heading that fits it, then by the first under that one, and so on. A
 // label that fits none comes back whole.
 pub fn Rule.apply(self, label: Str) -> Label {
@@ -76,6 +80,10 @@ pub fn Rule.apply(self, label: Str) -> Label {
   // Whatever is taken for a word, no cut parts two characters that belong together.
   claim every cut in cuts(result.headings, result.short) {
     splits_nothing(cells_of(label), label.size, cut, @cuts_at_hyphens)
+  }
+
+  claim every cut in cuts(result.headings, result.short) {
+    not parts_a_name(@listed_names(), label, cut)
   }
 
   (headings, short) = @shorten(@wording_of(label))

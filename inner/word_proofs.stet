@@ -2,7 +2,7 @@
 
 part of words
 
-// Whether an offset is just before a visible character or at the end of the text, and the
+// Whether an offset is just before a visible character or at either end of the text, and the
 // characters on its two sides may be parted.
 pub spec fn splits_nothing(
   cells: [Cell],
@@ -10,7 +10,7 @@ pub spec fn splits_nothing(
   offset: Int,
   cuts_at_hyphens: Bool,
 ) -> Bool {
-  any at in 0..=cells.size {
+  offset == 0 or any at in 0..=cells.size {
     offset_of(cells, text_size, at) == offset
       and not is_unbreakable(chars_of(cells), at, cuts_at_hyphens)
   }
@@ -125,16 +125,20 @@ spec fn is_joined(cells: [Cell], at: Int) -> Bool {
     and not cells[at].begins_word
 }
 
-spec fn is_start(cells: [Cell], offset: Int) -> Bool {
+// Whether a run of a word's own cells starts in these bytes.
+spec fn has_start(cells: [Cell], from: Int, to: Int) -> Bool {
   any at in 0..cells.size {
-    cells[at].start == offset and cells[at].kind is :word and not is_joined(cells, at)
+    from <= cells[at].start < to and cells[at].kind is :word and not is_joined(cells, at)
   }
 }
 
-spec fn is_end(cells: [Cell], text_size: Int, offset: Int) -> Bool {
-  any at in 0..=cells.size {
-    offset_of(cells, text_size, at) == offset and not is_joined(cells, at)
-  }
+// Whether a word may start or end here. A name may start with invisible characters, which have no
+// cell if they're first in the label.
+spec fn is_break(cells: [Cell], is_in_name: [Bool], offset: Int) -> Bool {
+  offset == 0
+    or (is_in_name.get(offset) != true and any at in 0..=cells.size {
+      offset_of(cells, is_in_name.size, at) == offset and not is_joined(cells, at)
+    })
 }
 
 spec fn start_with_no_separator(cells: [Cell]) -> Bool {

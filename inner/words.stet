@@ -6,7 +6,7 @@ part word_proofs
 
 import unicode
 import ./brackets
-import ./names { Names }
+import ./names { Names, parts_a_name }
 
 // Where a word is in its label, in bytes. `index` counts the words before it in the original label,
 // and doesn't change when that's trimmed.
@@ -59,6 +59,10 @@ pub fn find(text: Str, cuts_at_hyphens: Bool, names: Names = Names()) -> List<Wo
   }
 
   claim every word in result { is_more_than_separators(plain, word) }
+  claim every word in result {
+    not parts_a_name(names.sorted, text, word.start)
+      and not parts_a_name(names.sorted, text, word.end)
+  }
 
   var cells = cells_of(text)
   mark_phrases(edit cells)
@@ -82,9 +86,27 @@ pub fn find(text: Str, cuts_at_hyphens: Bool, names: Names = Names()) -> List<Wo
 fn join_cells(cells: [Cell], is_in_name: [Bool]) -> List<Word> {
   proved require are_laid_out(cells, is_in_name.size)
   claim are_in_order(result, is_in_name.size)
+  claim every word in result {
+    is_break(cells, is_in_name, word.start) and is_break(cells, is_in_name, word.end)
+  }
+
+  claim every word in result { has_start(cells, word.start, word.end) }
 
   var words = List<Word>(), start = 0, is_word = false
   for at, cell in cells {
+    invariant start <= offset_of(cells, is_in_name.size, at) and are_in_order(words, start)
+    invariant is_break(cells, is_in_name, start)
+    invariant if is_word {
+      has_start(cells, start, offset_of(cells, is_in_name.size, at))
+    }
+
+    invariant if at > 0 and cells[at - 1].kind is :word { is_word }
+    invariant every word in words {
+      is_break(cells, is_in_name, word.start) and is_break(cells, is_in_name, word.end)
+    }
+
+    invariant every word in words { has_start(cells, word.start, word.end) }
+
     if not continues_word(cells, at) and not is_in_name[cell.start] {
       if is_word {
         words.push(Word { start, end: cell.start, index: words.size })
