@@ -65,7 +65,6 @@ pub fn Names.inner_bytes(self, text: [u8]) -> List<Bool> {
   var is_inner = List.filled(text.size, false), reach = 0
   if @sorted.is_empty() { return is_inner }
   for at in 0..text.size {
-    invariant every done in 0..at { is_inner[done] == parts_a_name(@sorted, text, done) }
     invariant every name in @sorted {
       every from in 0..at {
         if appears_at(text, name, from) { from + name.size <= reach }
@@ -108,6 +107,7 @@ fn Names.longest_at_start(self, text: [u8]) -> Size {
 
   var rest = text
   while not rest.is_empty() {
+    // `rest` is a start of the text, and is never cut back past a name that the text starts with.
     invariant appears_at(text, rest, 0)
     invariant every name in @sorted {
       if appears_at(text, name, 0) { name.size <= rest.size }

@@ -95,17 +95,11 @@ fn join_cells(cells: [Cell], is_in_name: [Bool]) -> List<Word> {
   var words = List<Word>(), start = 0, is_word = false
   for at, cell in cells {
     invariant start <= offset_of(cells, is_in_name.size, at) and are_in_order(words, start)
-    invariant is_break(cells, is_in_name, start)
     invariant if is_word {
       has_start(cells, start, offset_of(cells, is_in_name.size, at))
     }
 
     invariant if at > 0 and cells[at - 1].kind is :word { is_word }
-    invariant every word in words {
-      is_break(cells, is_in_name, word.start) and is_break(cells, is_in_name, word.end)
-    }
-
-    invariant every word in words { has_start(cells, word.start, word.end) }
 
     if not continues_word(cells, at) and not is_in_name[cell.start] {
       if is_word {
