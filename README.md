@@ -77,6 +77,32 @@ The width is in terminal columns, so "東京" takes 4. Leave it out for no limit
 
 Captions depend on the whole list, so ask for them all again after `add`. With a saved rule, start from `titletrim.Trimmed { labels: [], rule }` and `add` each label.
 
+If your legend varies in two ways, such as by sex and by country, turn subgroups off with `titletrim.Options { subgroup_levels: 0 }`. With them on, "Life expectancy at birth, female (years) - Costa Rica" can get the caption "female" beside "female … Japan". With them off, it gets "female … Costa Rica".
+
+## Names to keep whole
+The package can't know that "United States" is a name, so it would put "States" and "Kingdom" under "GDP - United …". If you have a list of your countries, teams or products, pass it as `names`.
+
+```stet
+import local/titletrim
+
+fn main() {
+  legend = titletrim.trim(
+    ["GDP - United States", "GDP - United Kingdom"],
+    titletrim.Options { names: ["United States", "United Kingdom", "Costa Rica"] },
+  )
+
+  Console.print(legend.outline())
+}
+```
+```text
+GDP - …
+  United States
+  United Kingdom
+```
+Wherever a label has a name, it counts as one word, with its spaces and separators. So it goes whole into a heading or stays whole in the short label, and a caption shows it or drops it whole. Names that overlap count together as one word.
+
+A name has to match exactly, including its case and spacing, but it may be part of a longer word: "New York" also keeps "New York's" and "New Yorker" whole. One that's only punctuation, such as "!!!", is never parted, but doesn't count as a word. The rule keeps all the names for later labels, and they're saved with it.
+
 ## Calls
 | Call | What it gives |
 |-|-|
@@ -101,6 +127,7 @@ Save a rule with `json.encode_deep(rule)`, and read it with `json.decode<titletr
 | `subgroup_levels` | 2 | How deeply subgroups may nest. |
 | `lifts_middles` | true | Whether to lift middles, as well as beginnings and endings. |
 | `cuts_at_hyphens` | false | Whether "prod-eu-web" is three words. If so, "Non-smoker" is two. |
+| `names` | `[]` | [Names to keep whole](#names-to-keep-whole), in any order. An empty one or a repeat does nothing. |
 
 ## Where it cuts
 It cuts at spaces, at separators such as `_ / | : , . =` and dashes, and beside a bracketed phrase. These stay whole:
@@ -128,8 +155,10 @@ These are proved for every call that returns, both of `trim` and of `apply` with
   - beside one of `. , : / - – · ， ： ／ ،` between two digits
   - between a digit and the `-`, `–` or `.` before it, unless that mark follows a letter, as in `Fig.5`, or is a second period, as in `1..5`
   - inside a bracketed phrase. That's from an opener to the closer that balances it, counting either all brackets but angles, or just one of the pairs `() [] {} <> （） ［］ 【】 「」 《》 ＜＞ ﹤﹥ ≪≫`. An angle counts only if it touches what it encloses. This holds both with and without counting the angles in arrows and comparisons.
+- No cut falls inside one of the rule's names, wherever a label has its exact text. A rule from `trim` has every name that you listed.
 - `trim` returns every label in its place, just as its rule would trim it.
 - The same labels give the same rule, whatever their order and however often each is repeated.
+- The names' order, their repeats and an empty name make no difference to the rule or to the trimmed labels.
 
 These are proved for every call of `flat` that returns, with any rule and at any width. A label counts as its original, or as its short text if you've edited it so that it can't be rebuilt.
 - There's one caption for each label. Different labels have different captions, and a repeated label has the same one each time.
@@ -142,9 +171,12 @@ The proofs on cuts and words start from a label's visible characters. Dividing t
 These are only tested, on examples and generated labels:
 - The other words and numbers stay whole: abbreviations such as `U.S.A.` and `M.Sc.`, grouped digits such as `12 500`, `1e-5`, `1 1/2`, `-$5`, `-.5`, closing quotation marks, other symbols, rarer hyphens, and a phrase that's part of a word, as in `student(s)`. The cuts in odd text are compared with a plain model, in tests/unbroken.tests.
 - Each subgroup saves enough, and the labels that are left out of subgroups share no one beginning, middle or ending that would. That what *all* labels share is lifted is tested only on examples. A package that trimmed nothing would satisfy the proofs. The grouping is greedy, so it may not be the one that saves the most.
+- A caption shows a name whole or not at all, and names join no more words than they have to. The words are compared with a plain model, in tests/plain_names.tests.
 - The title is right, and a caption shows the right words, each of them whole. Both are compared with a plain model, in tests/plain_captions.tests. Showing every label whole would satisfy the proofs.
 - `groups`, `outline` and JSON are right, `flat` always finishes, and no input causes a panic.
 
-10,000 labels take about a third of a second. The time grows with the number of labels times the number of headings, so 100,000 labels with 20,000 headings can take half a minute. It can also grow with the square of a label's length, so two labels of 70 KB can take a few seconds.
+10,000 labels take about a third of a second. The time grows with the number of labels times the number of headings, so 100,000 labels with 20,000 headings can take half a minute. It can also grow with the square of a label's length, so two labels of 70 KB can take about ten seconds.
+
+With 1,000 names, 10,000 labels took at most 1.6 times as long as with none. It's slower if many names and labels repeat one word over and over, as in "a a a !" and "a a a a !". That took 13 times as long, and a minute and a half for two labels of 70 KB.
 
 Captions usually take no longer than trimming. Labels that keep clashing take another round for each word that they need. With subgroups off, 10,000 labels of 100 words that needed 100 rounds took 3 seconds, which was 15 times as long as trimming them.
