@@ -149,28 +149,30 @@ These are proved for every call that returns, both of `trim` and of `apply` with
 - `rebuild` gives back the original label exactly.
 - Different labels with the same headings have different short labels.
 - A short label is empty only if the original was. If anything was taken out, it still has one of the original's words, whole, and that word is more than spaces and separators.
-- Every cut, under any depth of headings, is at the edge of a word that the package found in the original. Whatever it takes for a word, no cut falls:
+- Every cut, under any depth of headings, is at the edge of what the package takes for a word in the original. That's not always what you'd call a word, but no cut ever falls:
   - between two characters that are each a letter or a digit of any script, a currency sign, or one of `' ’ % + # & @`
   - beside a hyphen between two of those, unless `cuts_at_hyphens` is set. The proof covers the ASCII, Unicode, non-breaking, fullwidth, Armenian and Hebrew hyphens.
   - beside one of `. , : / - – · ， ： ／ ،` between two digits
   - between a digit and the `-`, `–` or `.` before it, unless that mark follows a letter, as in `Fig.5`, or is a second period, as in `1..5`
-  - inside a bracketed phrase. That's from an opener to the closer that balances it, counting either all brackets but angles, or just one of the pairs `() [] {} <> （） ［］ 【】 「」 《》 ＜＞ ﹤﹥ ≪≫`. An angle counts only if it touches what it encloses. This holds both with and without counting the angles in arrows and comparisons.
+  - between a bracket and its partner, for the pairs `() [] {} <> （） ［］ 【】 「」 《》 ＜＞ ﹤﹥ ≪≫`. Other brackets and mixed pairs, as in `[0, 10)`, are covered too, if the brackets inside them are balanced. Angle brackets have to be a matching pair and touch what they enclose, which may have an arrow in it, as in `<a -> b>`.
 - No cut falls inside one of the rule's names, wherever a label has its exact text. A rule from `trim` has every name that you listed.
 - `trim` returns every label in its place, just as its rule would trim it.
 - The same labels give the same rule, whatever their order and however often each is repeated.
 - The names' order, their repeats and an empty name make no difference to the rule or to the trimmed labels.
 
 These are proved for every call of `flat` that returns, with any rule and at any width. A label counts as its original, or as its short text if you've edited it so that it can't be rebuilt.
-- There's one caption for each label. Different labels have different captions, and a repeated label has the same one each time.
+- There's one caption for each label. Different labels have different captions, and a repeated label has the same one each time. Two captions can still look alike, if they differ only in an invisible character, a last space or how an accent is encoded.
 - A caption is empty only if its label was.
 - A caption is marked too wide exactly when it's wider than the width. That words are dropped to make it fit is only tested.
 - With the same rule, a label's caption doesn't depend on the labels' order or on how often each is repeated.
 
-The proofs on cuts and words start from a label's visible characters. Dividing the text into those, so that an accent stays with its letter and an emoji stays whole, is only tested. So are the small functions that say which characters are letters, digits, spaces, separators, brackets and parts of arrows, which the claims share with the code. All but the last two are tried on every character that Unicode has assigned.
+The proofs on cuts don't cover a minus that ends a word, and it can be cut off: "AA-" can become "AA", in a short label or a caption. List such words in `names` to keep them whole.
+
+Those proofs also rely on two jobs that are only tested. One is dividing the text into visible characters, so that an accent stays with its letter and an emoji stays whole. The other is telling which characters are letters, digits, spaces, separators, brackets and parts of arrows. Letters, digits, spaces and separators are tried on every character that Unicode has assigned.
 
 These are only tested, on examples and generated labels:
-- The other words and numbers stay whole: abbreviations such as `U.S.A.` and `M.Sc.`, grouped digits such as `12 500`, `1e-5`, `1 1/2`, `-$5`, `-.5`, closing quotation marks, other symbols, rarer hyphens, and a phrase that's part of a word, as in `student(s)`. The cuts in odd text are compared with a plain model, in tests/unbroken.tests.
-- Each subgroup saves enough, and the labels that are left out of subgroups share no one beginning, middle or ending that would. That what *all* labels share is lifted is tested only on examples. A package that trimmed nothing would satisfy the proofs. The grouping is greedy, so it may not be the one that saves the most.
+- These words and numbers stay whole too: abbreviations such as `U.S.A.` and `M.Sc.`, grouped digits such as `12 500`, `1e-5`, `1 1/2`, `-$5`, `-.5`, closing quotation marks, other symbols, rarer hyphens, and a phrase that's part of a word, as in `student(s)`. The cuts in odd text are compared with a plain model, in tests/unbroken.tests.
+- Each subgroup saves enough, and the labels that are left over share no single beginning, middle or ending that's worth another. What *all* labels share is lifted, which is tested on examples alone. A package that trimmed nothing would satisfy the proofs. The grouping is greedy, so it may not be the one that saves the most.
 - A caption shows a name whole or not at all, and names join no more words than they have to. The words are compared with a plain model, in tests/plain_names.tests.
 - The title is right, and a caption shows the right words, each of them whole. Both are compared with a plain model, in tests/plain_captions.tests. Showing every label whole would satisfy the proofs.
 - `groups`, `outline` and JSON are right, `flat` always finishes, and no input causes a panic.
