@@ -1,0 +1,47 @@
+// Examples of signs and decimal marks that stay with their words, using only what a caller can see.
+
+import json
+import titletrim { Options, Rule, trim }
+
+fn outline(labels: [Text], cuts_at_hyphens: Bool = false) -> List<Text> {
+  trim(labels, Options { cuts_at_hyphens }).outline().lines().map(line => "{line}")
+}
+
+fn captions(labels: [Text], width: Int? = none) -> List<Text> {
+  trim(labels).flat(width).captions.map(caption => caption.text)
+}
+
+fn title(labels: [Text]) -> Text? { trim(labels).flat().title.map(heading => "{heading}") }
+
+// What a rule that was saved with this heading leaves of a label.
+fn short_under(heading: Str, label: Str) -> Text {
+  saved = "\{\"cuts_at_hyphens\":false,\"branches\":[\{\"heading\":{heading}}]}"
+  json.decode<Rule>(saved).apply(label).short
+}
+
+test "a rating keeps the minus that ends it" {
+  ratings: List<Text> = ["AAA", "AA+", "AA-", "A+", "A-", "BBB+", "BBB-"]
+  labels = ratings.map(rating => "Yield of {rating} corporate bonds")
+  expect outline(labels) == ["Yield of … corporate bonds"] + ratings.map(rating => "  {rating}")
+  expect captions(labels) == ratings and title(labels) == "Yield of … corporate bonds"
+}
+
+test "a last minus stays with its word before a space, a mark or the label's end" {
+  cuts_at_hyphens = each(false, true)
+  expect outline(["Closing balance 100-", "Closing balance 250-"], cuts_at_hyphens)
+    == ["Closing balance …", "  100-", "  250-"]
+  expect outline(["AA-: yield", "A-: yield"], cuts_at_hyphens) == ["…: yield", "  AA-", "  A-"]
+  expect outline(["Q1- Sales", "Q2- Sales"], cuts_at_hyphens) == ["… Sales", "  Q1-", "  Q2-"]
+}
+
+test "an en dash between two words still separates them" {
+  expect outline(["Sales–2020", "Sales–2021"]) == ["Sales–…", "  2020", "  2021"]
+}
+
+test "a caption that drops words keeps the minus of its last one" {
+  expect captions(["HIV- women", "HIV+ men"], width: 5) == ["HIV-…", "HIV+…"]
+}
+
+test "a rule that was saved earlier no longer cuts off a last minus" {
+  expect short_under(`{"start":"Grade ","middles":[],"end":"-"}`, "Grade A-") == "Grade A-"
+}
