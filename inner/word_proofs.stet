@@ -23,6 +23,7 @@ spec fn is_unbreakable(chars: [Char], at: Int, cuts_at_hyphens: Bool) -> Bool {
     or is_inner_mark(chars, at - 1, cuts_at_hyphens)
     or is_inner_mark(chars, at, cuts_at_hyphens)
     or is_sign(chars, at - 1)
+    or is_last_minus(chars, at)
     or brackets.is_in_phrase(chars, at)
 }
 
@@ -43,11 +44,26 @@ spec fn joins(left: Char, mark: Char, right: Char, cuts_at_hyphens: Bool) -> Boo
     and is_digit(left)
     and is_digit(right)
 
-  is_in_word = mark is '-' | '\u{58a}' | '\u{5be}' | '\u{2010}' | '\u{2011}' | '\u{ff0d}'
-    and is_word_part(left)
-    and is_word_part(right)
-
+  is_in_word = is_common_hyphen(mark) and is_word_part(left) and is_word_part(right)
   is_in_number or (is_in_word and not cuts_at_hyphens)
+}
+
+spec fn is_common_hyphen(char: Char) -> Bool {
+  char is '-' | '\u{58a}' | '\u{5be}' | '\u{2010}' | '\u{2011}' | '\u{ff0d}'
+}
+
+spec fn is_last_minus(chars: [Char], at: Int) -> Bool {
+  0 < at < chars.size and ends_with_minus(chars[at - 1], chars[at], chars.get(at + 1))
+}
+
+// Whether a character is a minus that ends a word, as in "AA-". A period after it may begin another
+// word, as in "a-.5".
+spec fn ends_with_minus(left: Char, mark: Char, right: Char?) -> Bool {
+  if right is some(char) and (kind_of(char) is :word or is_dash(char) or char == '.') {
+    return false
+  }
+
+  is_word_part(left) and (is_common_hyphen(mark) or mark == '–')
 }
 
 spec fn is_sign(chars: [Char], at: Int) -> Bool {
@@ -83,7 +99,7 @@ spec fn offset_of(cells: [Cell], text_size: Int, at: Int) -> Int {
 // The rest is about how `find` works.
 
 spec fn is_attached(chars: [Char], at: Int, cuts_at_hyphens: Bool) -> Bool {
-  is_inner_mark(chars, at, cuts_at_hyphens) or is_sign(chars, at)
+  is_inner_mark(chars, at, cuts_at_hyphens) or is_sign(chars, at) or is_last_minus(chars, at)
 }
 
 spec fn Run.char_before_last(self) -> Char? {

@@ -196,6 +196,23 @@ test "a hyphen after an abbreviation or a name is like any other" {
   expect stays_whole("", first, hyphen + second, cuts_at_hyphens: true)
 }
 
+test "a minus that ends a word is cut just as a plus is, whatever punctuation follows" {
+  word = each("AA", "100", "5%", "(a b)", "U.S.", "100.", "p<=", "A-.")
+  minus = each("-", "–", "\u{2011}", "\u{ff0d}")
+  cuts_at_hyphens = each(false, true)
+  marks: List<Text> = ["", " ", "\t", ".", ",", ":", "/", "_", "?", "!", "…", "、", " - "]
+  for after in combinations([marks, marks, ["", " x", ", -5"]]) {
+    expect words_of(word + minus + after, cuts_at_hyphens)
+      == words_of("{word}+{after}", cuts_at_hyphens).map(found => found.replace("+", minus))
+  }
+}
+
+test "a dash doesn't end a word if another word or dash follows, or if it's a long one" {
+  expect words_of("a–b a–.5 a-- b a–— b a— b")
+    == ["a", "b", "a", ".5", "a", "b", "a", "b", "a", "b"]
+  expect words_of("a-b a-(b) a -", cuts_at_hyphens: true) == ["a", "b", "a", "(b)", "a"]
+}
+
 test "a dotted name is still cut at its periods" {
   name = each("accel.x", "Accel.X", "host.cpu.0", "Q1.Ab.food", "Q1A.food", "Q.1", "x.mean")
   expect words_of(name) == name.split('.').map(part => "{part}")

@@ -26,6 +26,9 @@ const atoms: List<Text> = [
   "Non\u{2011}drinker",
   "U.S.A.",
   "U.K.",
+  "AA",
+  "AA-",
+  "100–",
   "été",
   "cafe\u{301}",
   "cafe",
@@ -82,8 +85,11 @@ fn Sample.make(self, recipe: [u8]) -> Made {
     atom = atoms[Int(piece.atom) % atoms.size]
     made.starts.push(made.text.size)
     for char in atom.chars {
-      // The caller can have a word cut at its hyphen, but never a number.
-      is_cut = @cuts_at_hyphens and char is '-' | '\u{2011}' and atom[0].is_letter()
+      // The caller can have a word cut at its hyphen, but never a number or a last minus.
+      is_cut = @cuts_at_hyphens
+        and char is '-' | '\u{2011}'
+        and atom[0].is_letter()
+        and not atom.ends_with("-")
       if is_cut { made.ends.push(made.text.size) }
       made.text.push_char(char)
       if is_cut { made.starts.push(made.text.size) }

@@ -24,6 +24,11 @@ const patterns: List<Pattern> = always_whole.map(whole => Pattern { whole }) + [
   Pattern { before: " ", whole: "a.a", after: "." },
   Pattern { whole: "a.", after: " " },
   Pattern { whole: "a.", after: "," },
+  Pattern { whole: "a-", after: " " },
+  Pattern { whole: "a-", after: "," },
+  Pattern { whole: "0-", after: " " },
+  Pattern { whole: "0-", after: ":" },
+  Pattern { whole: "a.-", after: " " },
 ]
 
 const hyphenated: List<Pattern> = [Pattern { whole: "a-a" }, Pattern { whole: "a-0" }]
