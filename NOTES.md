@@ -15,7 +15,8 @@
 8. A caption never shows part of a word, a number or a bracketed phrase, and is empty only if its label was. It fits the width unless it's marked too wide.
 9. A label's caption doesn't depend on the order of the labels, or on how often each is repeated.
 10. Neither trimming nor a caption ever parts a name that I listed.
-11. The order of the names makes no difference, and with no names, every answer is what it was before there were any.
+11. The order of the names makes no difference, and with no names, every answer is what it would be if there were no such option.
+12. Neither trimming nor a caption parts a word or a number from its sign or its decimal mark, as README.md's rules find them.
 
 ## Other rules
 ### Trimming
@@ -31,6 +32,7 @@
 - A label that's nothing but a heading's wording stays outside that group.
 - A heading always has a word in it. Shared punctuation alone isn't lifted.
 - The separator beside a cut goes in the heading. A "?" or "!" that ends the label can too, but one before a comma, a colon, a semicolon or a dash stays with its word, as in "Wham!: live". A period stays with its word if it closes the label or comes before a space or another mark, as in "U.S.A., 2020".
+- A minus that ends a word may be any script's hyphen, and may follow the word's own mark, as in "100.-". Marks after it are treated as after any word, so "AA-." keeps its period.
 - Marks just before a closing quotation mark are part of the word, as in “Why?”.
 - A middle counts as saving its width less 5 columns, so " and " and " for " aren't lifted.
 - A middle isn't lifted from a label that has " … " before it, whether that's its own or a gap from an outer heading. The other labels that have the middle can still form a subgroup.
@@ -46,6 +48,7 @@
 ### Names
 - Wherever a label has a name's exact text, the name is one word, together with any word, number, bracketed phrase or other name that it overlaps. A name never splits one of those.
 - Names that only touch stay separate words.
+- Which marks a word keeps is decided as if there were no names. So a name that ends with a separator, such as "AC/", doesn't take a minus after it.
 - Spaces and separators at a name's own ends are part of it, so "Yahoo!" keeps its "!" even at the end of a label. They aren't stripped: "New York " isn't in "Rents in New York".
 - A name that starts or ends inside a visible character, as before an accent, takes all of that character.
 - A name with no word in it is kept whole as a separator, unless it overlaps a word.

@@ -144,6 +144,11 @@ Some punctuation is unclear, and can be cut because it looks just like something
 
 Wording has to match exactly, including its case and spacing, since the original couldn't be rebuilt otherwise.
 
+### Signs and decimal marks
+These can be unclear too, so each has one simple rule, which has a limit. A saved rule follows them as well, whenever it was made. To keep anything else whole, list it in `names`.
+
+**A minus that ends a word.** A single hyphen or en dash that touches the end of a word is part of it, as in `AA-` and `100-`, even with `cuts_at_hyphens`. It isn't if a word or another dash follows directly, so `Sales–2020` is cut. The limit is that a dash which was meant as a separator stays too, so "Q1- Sales" gives "Q1-".
+
 ## What's proved, and what's tested
 These are proved for every call that returns, both of `trim` and of `apply` with any rule, even one written by hand:
 - `rebuild` gives back the original label exactly.
@@ -152,6 +157,7 @@ These are proved for every call that returns, both of `trim` and of `apply` with
 - Every cut, under any depth of headings, is at the edge of what the package takes for a word in the original. That's not always what you'd call a word, but no cut ever falls:
   - between two characters that are each a letter or a digit of any script, a currency sign, or one of `' ’ % + # & @`
   - beside a hyphen between two of those, unless `cuts_at_hyphens` is set. The proof covers the ASCII, Unicode, non-breaking, fullwidth, Armenian and Hebrew hyphens.
+  - between one of those characters and one of those hyphens or an en dash, as in `AA-`, if what comes next is the label's end, a space, or a separator other than a dash or a period
   - beside one of `. , : / - – · ， ： ／ ،` between two digits
   - between a digit and the `-`, `–` or `.` before it, unless that mark follows a letter, as in `Fig.5`, or is a second period, as in `1..5`
   - between a bracket and its partner, for the pairs `() [] {} <> （） ［］ 【】 「」 《》 ＜＞ ﹤﹥ ≪≫`. Other brackets and mixed pairs, as in `[0, 10)`, are covered too, if the brackets inside them are balanced. Angle brackets have to be a matching pair and touch what they enclose, which may have an arrow in it, as in `<a -> b>`.
@@ -166,12 +172,10 @@ These are proved for every call of `flat` that returns, with any rule and at any
 - A caption is marked too wide exactly when it's wider than the width. That words are dropped to make it fit is only tested.
 - With the same rule, a label's caption doesn't depend on the labels' order or on how often each is repeated.
 
-The proofs on cuts don't cover a minus that ends a word, and it can be cut off: "AA-" can become "AA", in a short label or a caption. List such words in `names` to keep them whole.
-
-Those proofs also rely on two jobs that are only tested. One is dividing the text into visible characters, so that an accent stays with its letter and an emoji stays whole. The other is telling which characters are letters, digits, spaces, separators, brackets and parts of arrows. Letters, digits, spaces and separators are tried on every character that Unicode has assigned.
+The proofs on cuts rely on two jobs that are only tested. One is dividing the text into visible characters, so that an accent stays with its letter and an emoji stays whole. The other is telling which characters are letters, digits, spaces, separators, brackets and parts of arrows. Letters, digits, spaces and separators are tried on every character that Unicode has assigned.
 
 These are only tested, on examples and generated labels:
-- These words and numbers stay whole too: abbreviations such as `U.S.A.` and `M.Sc.`, grouped digits such as `12 500`, `1e-5`, `1 1/2`, `-$5`, `-.5`, closing quotation marks, other symbols, rarer hyphens, and a phrase that's part of a word, as in `student(s)`. The cuts in odd text are compared with a plain model, in tests/unbroken.tests.
+- These words and numbers stay whole too: abbreviations such as `U.S.A.` and `M.Sc.`, grouped digits such as `12 500`, `1e-5`, `1 1/2`, `-$5`, `-.5`, a last minus beside a period or a bracket, as in `100.-`, closing quotation marks, other symbols, rarer hyphens, and a phrase that's part of a word, as in `student(s)`. The cuts in odd text are compared with a plain model, in tests/unbroken.tests.
 - Each subgroup saves enough, and the labels that are left over share no single beginning, middle or ending that's worth another. What *all* labels share is lifted, which is tested on examples alone. A package that trimmed nothing would satisfy the proofs. The grouping is greedy, so it may not be the one that saves the most.
 - A caption shows a name whole or not at all, and names join no more words than they have to. The words are compared with a plain model, in tests/plain_names.tests.
 - The title is right, and a caption shows the right words, each of them whole. Both are compared with a plain model, in tests/plain_captions.tests. Showing every label whole would satisfy the proofs.

@@ -44,6 +44,9 @@ fn is_hyphen(char: Char) -> Bool {
   is_dash(char) and char is not '‒'..='―' | '⸺' | '⸻' | '〜' | '〰' | '︱' | '︲' | '﹘'
 }
 
+// Whether a dash could be a minus sign, which a long one can't.
+fn is_short_dash(char: Char) -> Bool { is_hyphen(char) or char == '–' }
+
 type Kind = word | space | mark
 
 // One character as a person sees it, such as a letter with its accents. `char` is its main part.
@@ -203,6 +206,7 @@ fn ends_word(char: Char) -> Bool {
 // Gives the words the marks that belong to them, like the point in "3.14" or the sign in "-5".
 fn attach_marks(edit cells: [Cell], cuts_at_hyphens: Bool) {
   proved require every cell in cells { cell.kind is :word or cell.kind == kind_of(cell.char) }
+  proved require start_with_no_separator(cells)
   spec chars = chars_of(old cells)
   claim only_gains_words(old cells, cells)
   claim every at, cell in cells { cell.begins_word == (old cells)[at].begins_word }
@@ -224,13 +228,16 @@ fn attach_marks(edit cells: [Cell], cuts_at_hyphens: Bool) {
       run = Run { before: cells[..from], cells: cells[from..to], after: cells[to..] }
       (start, end) = run.separator(cuts_at_hyphens)
 
-      // A sign or an inner mark is the last in its run, and goes with the word after it.
+      // A sign or an inner mark is the last in its run, and goes with the word after it. A minus
+      // that ends a word is the first.
       prove every at in from..to {
-        if is_attached(chars, at, cuts_at_hyphens) { at >= from + end }
+        if is_attached(chars, at, cuts_at_hyphens) { at < from + start or at >= from + end }
       } by {
-        proof word_part_is_word(chars[at + 1])
+        if at + 1 < chars.size { proof word_part_is_word(chars[at + 1]) }
         proof attached_is_mark(chars, at, cuts_at_hyphens)
-        prove if is_inner_mark(chars, at, cuts_at_hyphens) { from == at }
+        prove if is_inner_mark(chars, at, cuts_at_hyphens) or is_last_minus(chars, at) {
+          from == at
+        }
       }
 
       for edit cell in cells[from..from + start] { cell.kind = :word }
@@ -257,6 +264,14 @@ fn Run.separator(self, cuts_at_hyphens: Bool) -> (Int, Int) {
 
   claim if @cells.last() is some(mark) and mark.kind is :mark and @after.first() is some(right) {
     if begins_number(@char_before_last(), mark.char, right.char) { result.1 < @cells.size }
+  }
+
+  // A minus that ends a word goes with it.
+  claim if @before.last() is some(left) and @cells.first() is some(mark) and mark.kind is :mark {
+    if (@cells.size > 1 or @after.is_empty())
+        and ends_with_minus(left.char, mark.char, @cells.get(1)?.char) {
+      result.0 > 0 or result.1 == 0
+    }
   }
 
   if @is_inside_number() or @is_inside_word(cuts_at_hyphens) or @is_before_closing_quote() {
@@ -418,30 +433,54 @@ fn Run.marks_of_next_word(self) -> Int {
 // Counts the marks at the run's start that end the previous word, out of those before `end`. This
 // is what gives "Wham! - YouTube" the same separator as "Queen - YouTube".
 fn Run.marks_of_previous_word(self, end: Int) -> Int {
-  left = @before.last() else return 0
-  space = @cells[..end].find_where(cell => cell.kind is :space)
-  marks = @cells[..space else end]
-  if marks.is_empty() { return 0 }
-  if left.char is '<' | '>' and marks[0].char == '=' { return 1 }
+  if @before.is_empty() { return 0 }
+  from = @end_of_last_minus(end)
+  rest = @cells[from..end]
+  space = rest.find_where(cell => cell.kind is :space)
+  marks = rest[..space else rest.size]
+  if marks.is_empty() { return from }
+  if from == 0 and @starts_with_or_equal() { return 1 }
 
-  // A label's closing question mark can go in a heading, but a period may be an abbreviation's,
-  // whether it closes the label or comes before another mark, as in "U.S.A., 2020". A name keeps
-  // its mark in the same way, as in "Wham!: live".
-  has_own_mark = @cells is [first, next, ..] and match first.char {
+  // A label's closing question mark can go in a heading, but a period may be an abbreviation's.
+  takes_all = if space is none {
+    @after.is_empty() and marks.all(cell => cell.char is '.' | '…')
+  } else {
+    marks.all(cell => cell.char is '.' | '…' | '!' | '?')
+      or rest[marks.size..].any(cell => cell.kind is :mark)
+  }
+
+  from + if takes_all { marks.size } else if @is_own_mark(from) { 1 } else { 0 }
+}
+
+// As in "<=" and ">=".
+fn Run.starts_with_or_equal(self) -> Bool {
+  @before.last()?.char is some('<' | '>') and @cells.first()?.char == '='
+}
+
+// Whether a mark that touches a word's end stays with it, because another follows. That's so for an
+// abbreviation's period, as in "U.S.A., 2020", and for a name's mark, as in "Wham!: live".
+fn Run.is_own_mark(self, at: Size) -> Bool {
+  @cells[at..] is [first, next, ..] and match first.char {
     '.' => next.char != '.'
     '!' | '?' => next.char is ',' | ':' | ';' or is_dash(next.char)
     else => false
   }
+}
 
-  own_size = if has_own_mark { 1 } else { 0 }
-  if space is none {
-    is_closing_period = @after.is_empty() and marks.all(cell => cell.char is '.' | '…')
-    return if is_closing_period { marks.size } else { own_size }
+// Counts the marks up to and including the minus that ends the previous word, as in "AA-" and
+// "100.-", or returns 0 if there's none. The next word, if there is one, starts at `end`.
+fn Run.end_of_last_minus(self, end: Int) -> Size {
+  var size = 0
+  while size < end {
+    has_own_mark = @is_own_mark(size) or (size == 0 and @starts_with_or_equal())
+    minus = size + if has_own_mark { 1 } else { 0 }
+    next = minus + 1
+    is_last = if next < end { not is_dash(@cells[next].char) } else { @after.is_empty() }
+    if not (is_last and next <= end and is_short_dash(@cells[minus].char)) { break }
+    size = next
   }
 
-  ends_sentence = marks.all(cell => cell.char is '.' | '…' | '!' | '?')
-  has_other_marks = @cells[marks.size..end].any(cell => cell.kind is :mark)
-  if ends_sentence or has_other_marks { marks.size } else { own_size }
+  size
 }
 
 // Counts the marks at the run's end that could be the minus sign and decimal point of a number.

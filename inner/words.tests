@@ -203,7 +203,7 @@ test "a minus that ends a word is cut just as a plus is, whatever punctuation fo
   marks: List<Text> = ["", " ", "\t", ".", ",", ":", "/", "_", "?", "!", "…", "、", " - "]
   for after in combinations([marks, marks, ["", " x", ", -5"]]) {
     expect words_of(word + minus + after, cuts_at_hyphens)
-      == words_of("{word}+{after}", cuts_at_hyphens).map(found => found.replace("+", minus))
+      == words_of("A+{after}", cuts_at_hyphens).map(found => found.replace("A+", word + minus))
   }
 }
 
