@@ -45,3 +45,31 @@ test "a caption that drops words keeps the minus of its last one" {
 test "a rule that was saved earlier no longer cuts off a last minus" {
   expect short_under(`{"start":"Grade ","middles":[],"end":"-"}`, "Grade A-") == "Grade A-"
 }
+
+test "a debt keeps its sign when a space follows its currency" {
+  space = each(" ", "\u{a0}")
+  amounts =
+    ["-CHF 50.00", "-CHF 120.00", "-CHF 300.00", "CHF 75.00"].map(text => text.replace(" ", space))
+  labels = amounts.map(amount => "Balance {amount}")
+  expect captions(labels) == amounts and title(labels) == "Balance …"
+}
+
+test "a currency may have a currency sign or a period" {
+  expect outline(["Saldo -R$ 50,00", "Saldo -R$ 120,00"])
+    == ["Saldo …", "  -R$ 50,00", "  -R$ 120,00"]
+  expect outline(["Balance -Rs.500", "Balance -Rs.750"]) == ["Balance …", "  -Rs.500", "  -Rs.750"]
+}
+
+test "a currency with no sign before it is still lifted" {
+  expect outline(["Balance CHF 50.00", "Balance CHF 120.00"])
+    == ["Balance CHF …", "  50.00", "  120.00"]
+}
+
+test "a caption shows or drops a signed amount whole" {
+  expect captions(["Rent -CHF 50.00", "+CHF 9.00 back"], width: 10) == ["Rent…", "+CHF 9.00…"]
+}
+
+test "a rule that was saved earlier no longer cuts an amount after its currency" {
+  expect short_under(`{"start":"Balance -CHF ","middles":[],"end":""}`, "Balance -CHF 50.00")
+    == "Balance -CHF 50.00"
+}
