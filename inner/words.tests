@@ -91,6 +91,41 @@ test "a number is one word, however its sign, digits, fraction and exponent are 
   }
 }
 
+const currencies: List<Text> = ["R", "zł", "CHF", "руб", "円", "€", "R$", "CAD$", "$US"]
+
+test "a sign, a currency and a number are one word, however they're written" {
+  signs: List<Text> = ["-", "–", "−", "+", "\u{2011}", "＋", "±"]
+  spaces: List<Text> = [" ", "\u{a0}", "\u{202f}", "\u{3000}", "\t", ". ", ".\u{a0}"]
+  numbers: List<Text> = ["5", "50.00", "1 000,50", "٥", "½", "1 1/2"]
+  amounts = combinations([signs, currencies, spaces + ["", "."], numbers])
+    + combinations([signs, currencies, spaces, [".50", ",50", "$50", "-50"]])
+
+  before = each("", "at ", "x=", "x:", "x：", "x,", "x|", "A-;")
+  cuts_at_hyphens = each(false, true)
+  for amount in amounts {
+    expect words_of("{before}{amount} now", cuts_at_hyphens).last_items(2) == [amount, "now"]
+  }
+}
+
+test "an amount keeps its sign after a comparison or an opening quotation mark" {
+  before = each("x<", "x >", "x<=", "x≈", "say “", `x="`)
+  for amount in combinations([["-", "–", "+"], currencies, [" 50", ".50"]]) {
+    expect stays_whole(before, amount, "", each(false, true))
+  }
+}
+
+test "a number isn't joined to what's only nearly a signed currency" {
+  start = each("CHF ", "- CHF ", "-EURO ", "-$$ ", "-A$B ", "-CHF  ", "-CHF, ", "-CHF: ", "-CHF.. ")
+  expect words_of("at {start}50", each(false, true)).last() == "50"
+  expect words_of("-CHF five -CHF $ -CHF /5").size == 6
+}
+
+test "a dash or a plus that doesn't begin a word is no sign of the currency after it" {
+  start = each("non-", "2020–", "U.S.-", "Why?-", "“a”-", "a—", "a--", "--", "—", "a+")
+  expect words_of("at {start}EU 27", each(false, true)).last() == "27"
+  expect words_of("Sales--Q1") == ["Sales", "Q1"]
+}
+
 test "a comparison doesn't lose its number's sign or point" {
   expect words_of("p<.05 r<-.3", each(false, true)) == ["p<.05", "r<-.3"]
   expect words_of("x=-inf y=-π", each(false, true)) == ["x", "-inf", "y", "-π"]

@@ -38,6 +38,9 @@ const atoms: List<Text> = [
   "3.14",
   "3.15",
   "-3.14",
+  "-CHF 3.14",
+  "-CHF 3.15",
+  "+Rs.500",
   "1,000",
   "1,001",
   "12:30",

@@ -17,7 +17,12 @@ const patterns: List<Pattern> = always_whole.map(whole => Pattern { whole }) + [
   Pattern { before: " ", whole: ".0" },
   Pattern { before: " ", whole: "-.0" },
   Pattern { before: " ", whole: "-$0" },
+  Pattern { before: " ", whole: "-$ 0" },
+  Pattern { before: " ", whole: "-a 0" },
+  Pattern { before: " ", whole: "-a.0" },
+  Pattern { before: " ", whole: "-a$. 0" },
   Pattern { before: ",", whole: "-0" },
+  Pattern { before: ",", whole: "-a 0" },
   Pattern { before: " ", whole: "0 000", after: " " },
   Pattern { before: " ", whole: "000 000", after: " " },
   Pattern { before: " ", whole: "0_000", after: " " },
