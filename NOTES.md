@@ -42,6 +42,9 @@
 - The angle brackets are <>, ＜＞, ﹤﹥ and ≪≫. An angle in "->", "=>", "<-", "<=" or ">=" is tried both as a bracket and not, and what either reading encloses stays whole.
 - A comma, a colon, a slash or a dash between two digits is inside the number. That includes the fullwidth ones, and the Arabic comma. So is a middle dot, or a no-break or thin space.
 - Up to three digits before a fraction are part of it, as in "1 1/2". A dash just after "=" or ":" is a sign, as in "x=-inf".
+- A minus sign is "−", an en dash or any hyphen, but not a longer dash. "±" counts as a plus or minus sign too.
+- A sign before a currency begins a word if it starts the label, or follows a space, a separator, a comparison sign or an opening quotation mark. So "x,-CHF 50" keeps its sign, and "x,-Q1" keeps its hyphen. One just after another dash doesn't, as in "Sales--Q1".
+- A currency's letters may be of any case or script, and its sign may come before or after them. The space after it may be a tab or a line break. The number is read as if it stood alone, so "-R1 000" and "-USD $50" stay whole.
 - A phrase in round or angle brackets that touches a word is part of it, so "Revenue(USD)" isn't cut.
 - Where a label could join several subgroups, the one that saves most for each label gets it. A later label goes under the first heading that fits, in that same order.
 

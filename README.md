@@ -149,6 +149,8 @@ These can be unclear too, so each has one simple rule, which has a limit. A save
 
 **A minus that ends a word.** A single hyphen or en dash that touches the end of a word is part of it, as in `AA-` and `100-`, even with `cuts_at_hyphens`. It isn't if a word or another dash follows directly, so `Sales–2020` is cut. The limit is that a dash which was meant as a separator stays too, so "Q1- Sales" gives "Q1-".
 
+**A sign before a currency.** A plus or minus sign that begins a word, a currency and a number are all one number, as in `-CHF 50.00`, `-R$ 50,00` and `+Rs.500`. A currency is one to three letters, a currency sign, or both, and a period, one space or both may follow it. The limit is that any such letters count, so `-n 5` stays whole too, while `-EURO 50` and `- CHF 50` can be cut from their signs. With no sign, `CHF 50` can be cut.
+
 ## What's proved, and what's tested
 These are proved for every call that returns, both of `trim` and of `apply` with any rule, even one written by hand:
 - `rebuild` gives back the original label exactly.
@@ -175,7 +177,7 @@ These are proved for every call of `flat` that returns, with any rule and at any
 The proofs on cuts rely on two jobs that are only tested. One is dividing the text into visible characters, so that an accent stays with its letter and an emoji stays whole. The other is telling which characters are letters, digits, spaces, separators, brackets and parts of arrows. Letters, digits, spaces and separators are tried on every character that Unicode has assigned.
 
 These are only tested, on examples and generated labels:
-- These words and numbers stay whole too: abbreviations such as `U.S.A.` and `M.Sc.`, grouped digits such as `12 500`, `1e-5`, `1 1/2`, `-$5`, `-.5`, a last minus beside a period or a bracket, as in `100.-`, closing quotation marks, other symbols, rarer hyphens, and a phrase that's part of a word, as in `student(s)`. The cuts in odd text are compared with a plain model, in tests/unbroken.tests.
+- These words and numbers stay whole too: abbreviations such as `U.S.A.` and `M.Sc.`, grouped digits such as `12 500`, `1e-5`, `1 1/2`, `-$5`, `-CHF 50`, `-.5`, a last minus beside a period or a bracket, as in `100.-`, closing quotation marks, other symbols, rarer hyphens, and a phrase that's part of a word, as in `student(s)`. The cuts in odd text are compared with a plain model, in tests/unbroken.tests.
 - Each subgroup saves enough, and the labels that are left over share no single beginning, middle or ending that's worth another. What *all* labels share is lifted, which is tested on examples alone. A package that trimmed nothing would satisfy the proofs. The grouping is greedy, so it may not be the one that saves the most.
 - A caption shows a name whole or not at all, and names join no more words than they have to. The words are compared with a plain model, in tests/plain_names.tests.
 - The title is right, and a caption shows the right words, each of them whole. Both are compared with a plain model, in tests/plain_captions.tests. Showing every label whole would satisfy the proofs.

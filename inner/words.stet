@@ -47,6 +47,21 @@ fn is_hyphen(char: Char) -> Bool {
 // Whether a dash could be a minus sign, which a long one can't.
 fn is_short_dash(char: Char) -> Bool { is_hyphen(char) or char == '–' }
 
+fn is_plus_or_minus(char: Char) -> Bool {
+  char is '+' | '−' | '±' | '＋' | '﹢' or is_short_dash(char)
+}
+
+// The range holds Unicode's signs for equality and order, such as ≈, ≠ and ≤.
+fn is_comparison(char: Char) -> Bool {
+  char is '<'..='>' | '＜'..='＞' | '﹤'..='﹦' | '≁'..='⊁' | '⩽' | '⩾'
+}
+
+fn is_currency_sign(char: Char) -> Bool { unicode.category(char) is :currency_symbol }
+
+fn is_numeral(char: Char) -> Bool {
+  unicode.category(char) is :decimal_number | :letter_number | :other_number or char == '∞'
+}
+
 type Kind = word | space | mark
 
 // One character as a person sees it, such as a letter with its accents. `char` is its main part.
@@ -287,6 +302,7 @@ fn Run.is_inside_number(self) -> Bool {
 
   // As in "p<-.05". After a letter, as in "Fig.5", one mark is needed as the separator.
   if @sign_size() == @cells.size and not is_letter(left.char) { return true }
+  if @is_inside_signed_amount() { return true }
 
   [only] = @cells else return false
   if is_dash(only.char) and left.char is 'e' | 'E' {
@@ -307,17 +323,26 @@ fn Run.is_inside_number(self) -> Bool {
     and (starts_with_thousands(@after) or starts_with_fraction(@after))
 }
 
+// As in "-CHF 50". The number's first digit is at most 4 characters on, as in "+$.5".
+fn Run.is_inside_signed_amount(self) -> Bool {
+  not @after.is_empty()
+    and ends_with_signed_currency(@before)
+    and leads_to_number(@cells + @after.first_items(4))
+}
+
 // The spaces here are the no-break and thin ones, which are made for grouping digits.
 fn is_digit_separator(char: Char) -> Bool {
   char is ',' | ':' | '/' | '，' | '：' | '\u{ff0f}' | '·' | '・' | '،'
     or char is '\u{a0}' | '\u{2007}' | '\u{2009}' | '\u{202f}'
 }
 
-// Whether the last word is 1 to 3 digits, as before the space in "12 500" and "1 1/2".
+// Whether the last number is 1 to 3 digits, as before the space in "12 500", "1 1/2" and "-R1 000",
+// but not "Q1 100".
 fn ends_with_group(cells: [Cell]) -> Bool {
   var size = 0
   while size <= 3 and has_digit(cells, cells.size - size - 1) { size += 1 }
-  1 <= size <= 3 and not has_letter(cells, cells.size - size - 1)
+  start = cells.size - size
+  1 <= size <= 3 and (not has_letter(cells, start - 1) or ends_with_signed_currency(cells[..start]))
 }
 
 fn starts_with_thousands(cells: [Cell]) -> Bool { digits_from(cells, 0) == 3 }
@@ -339,13 +364,75 @@ fn starts_with_exponent(cells: [Cell]) -> Bool {
 // Whether a sign could go before these, as in "-5", "-½", "-∞", "-$5" and "-US$5".
 fn starts_with_amount(cells: [Cell]) -> Bool {
   first = cells.first() else return false
-  if unicode.category(first.char) is :decimal_number | :letter_number | :other_number {
-    return true
+  if is_numeral(first.char) { return true }
+  cells.first_items(3).first_where(cell => not unicode.is_upper(cell.char)) is some(symbol)
+    and is_currency_sign(symbol.char)
+}
+
+// Three letters and a currency sign.
+const longest_currency = 4
+
+// As in "CHF", "€", "R$" and "$US".
+fn is_currency(cells: [Cell]) -> Bool {
+  letters = match cells {
+    [] => return false
+    [first, ..] if is_currency_sign(first.char) => cells[1..]
+    [.., last] if is_currency_sign(last.char) => cells[..cells.size - 1]
+    else => cells
   }
 
-  if first.char == '∞' { return true }
-  cells.first_items(3).first_where(cell => not unicode.is_upper(cell.char)) is some(symbol)
-    and unicode.category(symbol.char) is :currency_symbol
+  letters.size < longest_currency and letters.all(cell => is_letter(cell.char))
+}
+
+fn ends_with_signed_currency(cells: [Cell]) -> Bool {
+  for size in 1..=min(longest_currency, cells.size) {
+    if ends_with_sign(cells[..cells.size - size]) { return is_currency(cells.last_items(size)) }
+  }
+
+  false
+}
+
+fn starts_with_currency_and_number(cells: [Cell]) -> Bool {
+  for size in 1..=min(longest_currency, cells.size) {
+    if is_currency(cells[..size]) and leads_to_number(cells[size..]) { return true }
+  }
+
+  false
+}
+
+// Whether a number comes next, with at most a period and a space before it.
+fn leads_to_number(cells: [Cell]) -> Bool {
+  var rest = without_first(cells, char => char == '.')
+  if rest.first() is some(first) and first.char.is_space() {
+    // After a space, a number may begin as in "-5", "$5" and ".5".
+    rest = without_first(rest[1..], is_plus_or_minus)
+    rest = without_first(rest, is_currency_sign)
+    rest = without_first(rest, char => char is '.' | ',')
+  }
+
+  rest.first() is some(next) and is_numeral(next.char)
+}
+
+fn without_first(cells: [Cell], is_wanted: fn(Char) -> Bool) -> [Cell] {
+  if cells.first() is some(first) and is_wanted(first.char) { cells[1..] } else { cells }
+}
+
+// Whether the last of these is a plus or a minus sign that begins a word.
+fn ends_with_sign(cells: [Cell]) -> Bool {
+  cells.last() is some(last)
+    and last.kind is :word
+    and is_plus_or_minus(last.char)
+    and may_precede_sign(cells[..cells.size - 1])
+}
+
+// Whether a plus or a minus just after these would begin a word, and not continue one. A comparison
+// or an opening quotation mark doesn't count as a word's start.
+fn may_precede_sign(cells: [Cell]) -> Bool {
+  last = cells.last() else return true
+  if last.kind is not :word or is_comparison(last.char) { return true }
+  if not is_quote(last.char) { return false }
+  outside = cells.get(cells.size - 2) else return true
+  kind_of(outside.char) is not :word and outside.char is not '.' | '!' | '?'
 }
 
 // Counts the digits in a row that start here.
@@ -470,6 +557,13 @@ fn Run.is_own_mark(self, at: Size) -> Bool {
 // Counts the marks up to and including the minus that ends the previous word, as in "AA-" and
 // "100.-", or returns 0 if there's none. The next word, if there is one, starts at `end`.
 fn Run.end_of_last_minus(self, end: Int) -> Size {
+  claim if @cells.first() is some(mark) and is_short_dash(mark.char) {
+    if (end > 1 and @cells.get(1) is some(next) and not is_dash(next.char))
+        or (end == 1 and @after.is_empty()) {
+      result > 0
+    }
+  }
+
   var size = 0
   while size < end {
     has_own_mark = @is_own_mark(size) or (size == 0 and @starts_with_or_equal())
@@ -488,13 +582,26 @@ fn Run.sign_size(self) -> Int {
   if not starts_with_amount(@after) {
     // Just after "=" or ":", a dash is a sign whatever follows it, as in "x=-inf".
     is_sign = @cells is [.., first, last] and first.char is '=' | ':' and is_dash(last.char)
-    return if is_sign { 1 } else { 0 }
+    return if is_sign or @ends_with_sign_of_currency() { 1 } else { 0 }
   }
 
   var size = 0
   if @cells.last()?.char == '.' and @cells.get(@cells.size - 2)?.char != '.' { size += 1 }
   if @cells.get(@cells.size - size - 1) is some(cell) and is_dash(cell.char) { size += 1 }
   size
+}
+
+// As in "x,-CHF 50", but not "Sales--Q1".
+fn Run.ends_with_sign_of_currency(self) -> Bool {
+  if @cells is [.., first, _] and is_dash(first.char) { return false }
+  @has_minus_sign(@cells.size - 1) and starts_with_currency_and_number(@after)
+}
+
+// Whether there's a minus here that's no part of the word before it.
+fn Run.has_minus_sign(self, at: Int) -> Bool {
+  if not (@cells.get(at) is some(cell) and is_short_dash(cell.char)) { return false }
+  if at == 0 { return may_precede_sign(@before) }
+  is_comparison(@cells[at - 1].char) or @marks_of_previous_word(at) < at
 }
 
 fn has_digit(cells: [Cell], at: Int) -> Bool { cells.get(at) is some(cell) and is_digit(cell.char) }

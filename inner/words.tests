@@ -109,8 +109,9 @@ test "a sign, a currency and a number are one word, however they're written" {
 
 test "an amount keeps its sign after a comparison or an opening quotation mark" {
   before = each("x<", "x >", "x<=", "x≈", "say “", `x="`)
+  cuts_at_hyphens = each(false, true)
   for amount in combinations([["-", "–", "+"], currencies, [" 50", ".50"]]) {
-    expect stays_whole(before, amount, "", each(false, true))
+    expect stays_whole(before, amount, "", cuts_at_hyphens)
   }
 }
 
@@ -121,7 +122,7 @@ test "a number isn't joined to what's only nearly a signed currency" {
 }
 
 test "a dash or a plus that doesn't begin a word is no sign of the currency after it" {
-  start = each("non-", "2020–", "U.S.-", "Why?-", "“a”-", "a—", "a--", "--", "—", "a+")
+  start = each("non-", "2020–", "U.S.-", "Why?-", "“a”-", "“a?”-", "a—", "a--", "--", "—", "a+")
   expect words_of("at {start}EU 27", each(false, true)).last() == "27"
   expect words_of("Sales--Q1") == ["Sales", "Q1"]
 }

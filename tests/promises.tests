@@ -28,7 +28,7 @@ const atoms: List<Text> = [
   "U.K.",
   "AA",
   "AA-",
-  "100–",
+  "25–",
   "été",
   "cafe\u{301}",
   "cafe",
