@@ -208,3 +208,44 @@ test "a label of 30,000 words is fitted in good time" {
   list = trim(["a ".repeat(30_000) + "z", "b"]).flat(30_000)
   expect shown(list) == ["a ".repeat(14_999) + "a…", "b"]
 }
+
+test "captions that would differ only in a last space or an accent's encoding are told apart" {
+  (first, second) = each(("Pool ", "Pool"), ("Caf\u{e9}", "Cafe\u{301}"))
+  list = trim([
+    "How satisfied are you with your stay - {first}",
+    "How satisfied are you with your stay - Breakfast",
+    "How important is each of these - {second}",
+    "How important is each of these - Parking",
+  ]).flat()
+
+  expect shown(list) == ["satisfied … {first}", "Breakfast", "important … {second}", "Parking"]
+}
+
+test "a byte-order mark doesn't tell two captions apart" {
+  expect shown(trim(["\u{feff}Q1 score for June", "Q1 total in May"]).flat(4))
+    == ["\u{feff}Q1 score… (too wide)", "Q1 total… (too wide)"]
+}
+
+test "words that look the same count as alike when a clash is settled" {
+  other = each("Cafe\u{301}", "Ca\u{ad}f\u{e9}")
+  expect shown(trim(["Caf\u{e9} menu today", "{other} prices today", "z"]).flat(5))
+    == ["Caf\u{e9} menu… (too wide)", "{other} prices… (too wide)", "z"]
+}
+
+test "labels that look the same are shown whole if their captions clash" {
+  expect shown(trim(["Rooms - Pool ", "Rooms - Pool", "Rooms - Bar"]).flat())
+    == ["Rooms - Pool ", "Rooms - Pool", "Bar"]
+}
+
+test "labels that look the same keep their captions if those don't clash" {
+  list = trimmed_by(rule_of(Heading { start: "Rooms - " }), ["Rooms - Pool", " Rooms - Pool"])
+  expect shown(list.flat()) == ["Pool", " Rooms - Pool"]
+}
+
+test "a caption is told apart from labels that look the same and are already whole" {
+  list = trimmed_by(rule_of(Heading { end: " - My Docs" }), [
+    "Plan - My ", "Plan - My", "Plan - My Docs", "Plan",
+  ])
+
+  expect shown(list.flat()) == ["Plan - My ", "Plan - My", "Plan - My Docs", "Plan"]
+}
