@@ -7,6 +7,7 @@ import ./inner/draft
 import ./inner/flat
 import ./inner/grouping
 import ./inner/heading
+import ./inner/looks { look_of }
 import ./inner/names { Names, parts_a_name }
 import ./inner/rule
 import ./inner/wording { Wording }
@@ -76,6 +77,17 @@ pub fn Trimmed.flat(self, width: Int? = none) -> FlatList {
         result.captions[a] == result.captions[b]
       } else {
         result.captions[a].text != result.captions[b].text
+      }
+    }
+  }
+
+  // Two captions look the same only if their labels do, and different labels are then shown whole.
+  claim every a in 0..@labels.size {
+    every b in 0..@labels.size {
+      if look_of(result.captions[a].text) == look_of(result.captions[b].text) {
+        look_of(original_of(@labels[a])) == look_of(original_of(@labels[b]))
+          and (original_of(@labels[a]) == original_of(@labels[b])
+            or result.captions[a].text == original_of(@labels[a]))
       }
     }
   }

@@ -244,8 +244,8 @@ test "labels that look the same keep their captions if those don't clash" {
 
 test "a caption is told apart from labels that look the same and are already whole" {
   list = trimmed_by(rule_of(Heading { end: " - My Docs" }), [
-    "Plan - My ", "Plan - My", "Plan - My Docs", "Plan",
+    "Plan - My ", " Plan - My", "Plan - My Docs", "Plan",
   ])
 
-  expect shown(list.flat()) == ["Plan - My ", "Plan - My", "Plan - My Docs", "Plan"]
+  expect shown(list.flat()) == ["Plan - My ", " Plan - My", "Plan - My Docs", "Plan"]
 }

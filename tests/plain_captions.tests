@@ -33,7 +33,7 @@ fn Known.short_words(self) -> List<Int> {
   List.filled_by(@starts.size, at => Int(at)).filter(place => origins.has(@starts[place]))
 }
 
-fn Known.word(self, place: Int) -> Text? { @text[try @starts.get(place)..@ends[place]] }
+fn Known.word(self, place: Int) -> List<Char>? { seen(@text[try @starts.get(place)..@ends[place]]) }
 
 fn Known.written(self, places: [Int]) -> Text {
   short = @short_words()
@@ -56,6 +56,19 @@ fn Known.written(self, places: [Int]) -> Text {
   if short.any(place => place > last) { return text + "…" }
   if last == @starts.size - 1 and origins.has(@text.size - 1) { text.add(@text[@ends[last]..]) }
   text
+}
+
+// What a reader sees of a text.
+pub fn seen(text: Str) -> List<Char> {
+  visible = text.char_list().filter(char => {
+    is_control = char is '\u{0}'..='\u{1f}' | '\u{7f}'..='\u{9f}'
+    char.is_space() or not (is_control or unicode.is_default_ignorable(char))
+  })
+
+  var chars = unicode.nfd(visible.map(char => "{char}").join("")).char_list()
+  while chars.first() is some(first) and first.is_space() { chars.remove(0) }
+  while chars.last() is some(last) and last.is_space() { chars.truncate(chars.size - 1) }
+  chars
 }
 
 fn is_wider(text: Str, width: Int?) -> Bool {
@@ -89,16 +102,21 @@ pub fn captions(labels: [Known], width: Int?) -> List<Caption> {
 
   loop {
     made = states.map(state => state.caption(width))
+    looks = made.map(caption => seen(caption.text))
     before = copy states
     var has_clash = false
     for at, edit state in states {
       var alike = List<State>()
-      for other, caption in made {
-        if caption.text == made[at].text { alike.push(before[other]) }
+      for other, look in looks {
+        if look == looks[at] { alike.push(before[other]) }
       }
 
-      if alike.all(other => other.known.text == state.known.text) { continue }
+      others = alike.filter(other => other.known.text != state.known.text)
+      if others.is_empty() or alike.all(other => other.is_whole) { continue }
       has_clash = true
+      if others.any(other => seen(other.known.text) == seen(state.known.text)) {
+        state.is_whole = true
+      }
 
       longest = alike.map(other => other.known.starts.size).max() else 0
       var place = 0

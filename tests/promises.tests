@@ -7,7 +7,7 @@ import random
 import titletrim { Heading, Label, Options, Rule, Trimmed, trim }
 import unicode
 import ../inner/words
-import ./plain_captions { Known }
+import ./plain_captions { Known, seen }
 import ./plain_names { Span }
 import ./unbroken
 
@@ -411,6 +411,36 @@ test "captions that often clash are those of a plain model" (seed: u64, width: W
   )
 }
 
+// Each of these is one way to write one of a few words, so many labels and captions look the same.
+fn lookalike_label(edit rng: random.Rng) -> Text {
+  few: List<Text> = ["a", "a\u{200b}", "caf\u{e9}", "cafe\u{301}", "ca\u{ad}f\u{e9}", "longer"]
+  between: List<Text> = [" ", " ", " \u{200e}", " - "]
+  ends: List<Text> = ["", "", "", " ", "\u{a0}", "\u{feff}", "\u{0}", "?", "? "]
+  inside = List.filled_by(rng.below(4), _ => copy few[rng.below(few.size)])
+  ends[rng.below(6)] + inside.join(between[rng.below(between.size)]) + ends[rng.below(ends.size)]
+}
+
+test "captions look the same only if their labels do, and are those of a plain model" (
+  seed: u64,
+  width: Width?,
+) {
+  var rng = random.new(seed)
+  texts = List.filled_by(30, _ => lookalike_label(edit rng))
+  options = Options {
+    min_saving: rng.below(8),
+    subgroup_levels: rng.below(4),
+    names: names_from(texts, edit rng).first_items(1),
+  }
+
+  result = trimmed_in_two(texts, rng.below(31), options)
+  var label_of = Map<List<Char>, List<Char>>()
+  for at, caption in result.flat(width).captions {
+    expect label_of.get_or_insert(seen(caption.text), seen(texts[at])) == seen(texts[at])
+  }
+
+  expect_plain_captions(texts.map(text => made_with_names(text, options)), result, width)
+}
+
 test "any text at all gets a caption of its own, whatever the order and the repeats" (
   sample: Sample,
   extra: List<Text>,
@@ -419,6 +449,7 @@ test "any text at all gets a caption of its own, whatever the order and the repe
   texts = extra + sample.odd_texts()
   result = trim(texts, sample.options())
   captions = result.flat(width).captions
+  looks = captions.map(caption => seen(caption.text))
   expect captions.size == texts.size
   for at, caption in captions {
     expect caption.text.is_empty() == texts[at].is_empty()
@@ -426,6 +457,7 @@ test "any text at all gets a caption of its own, whatever the order and the repe
       == (width is some(limit) and unicode.display_width(caption.text) > limit)
     for other in 0..at {
       expect (captions[other].text == caption.text) == (texts[other] == texts[at])
+      if looks[other] == looks[at] { expect seen(texts[other]) == seen(texts[at]) }
     }
   }
 
