@@ -17,6 +17,7 @@
 10. Neither trimming nor a caption ever parts a name that I listed.
 11. The order of the names makes no difference, and with no names, every answer is what it would be if there were no such option.
 12. Neither trimming nor a caption parts a word or a number from its sign or its decimal mark, as README.md's rules find them.
+13. Two captions look the same only if their labels do. Texts look the same if they differ only in invisible characters, in spaces at either end, or in how an accent is encoded.
 
 ## Other rules
 ### Trimming
@@ -64,8 +65,9 @@
 - Captions are made in these steps:
   1. A caption starts from the short label's words and the label's *needed* words. At first only the short label's first word is needed. With nothing added or dropped, it's exactly the short label.
   2. While it's wider than the width, its last word that isn't needed is dropped. If it's still wider with only needed words, it's marked too wide.
-  3. Where different labels have the same caption, their originals are compared word by word, to the first place where they aren't all alike. One that has ended is unlike one that hasn't. Each one's word there becomes needed, even if it's in a heading. If that's new for none of them, they're all shown whole from then on.
-  4. All clashes are settled at once, the captions are made afresh, and that repeats until there's no clash.
+  3. Where different labels have captions that look the same, their originals are compared word by word, to the first place where they don't all look the same. One that has ended is unlike one that hasn't. Each one's word there becomes needed, even if it's in a heading. If that's new for none of them, they're all shown whole from then on. So is any label that looks the same as another in its clash.
+  4. All clashes are settled at once, the captions are made afresh, and that repeats until the only clashes are among whole labels.
+- The invisible characters are those that Unicode says to ignore by default, and the control characters that aren't spaces. A tab or a line break counts as a space.
 - A label with no word is shown whole. A whole label is marked if it's wider than the width.
 - A label that's shown whole can still be in a clash. Its needed words are counted as before, and it stays whole.
 - Marks and spaces at a label's very start or end are shown if the short label has them and the word beside them is shown. They count toward the width, and are never dropped alone. Those in a heading come back only when the label is shown whole.

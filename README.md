@@ -73,6 +73,8 @@ Parking
 ```
 A caption starts as the short label, and loses words from its end until it fits, but never its first. Where labels would look the same, each also keeps the first word in which they differ, even one from a heading. If that doesn't help, they're shown whole. A caption that still doesn't fit has `is_too_wide` set, so give it more room if you can: clipping it could make two labels look the same. NOTES.md has the exact rules.
 
+Captions look the same if they differ only in invisible characters, in spaces at either end, or in how an accent is encoded. So "Pool " and "Pool" are told apart, and each keeps its label's own characters. If the labels themselves differ only in those ways and their captions clash, they're shown whole, and still look the same. The limit is that any other difference counts, even one that's hard to see, such as a doubled or no-break space between words, or a Cyrillic "а" for a Latin "a".
+
 The width is in terminal columns, so "東京" takes 4. Leave it out for no limit. The title is the outermost heading if every label that has a word is under it, and otherwise there's none.
 
 Captions depend on the whole list, so ask for them all again after `add`. With a saved rule, start from `titletrim.Trimmed { labels: [], rule }` and `add` each label.
@@ -169,7 +171,8 @@ These are proved for every call that returns, both of `trim` and of `apply` with
 - The names' order, their repeats and an empty name make no difference to the rule or to the trimmed labels.
 
 These are proved for every call of `flat` that returns, with any rule and at any width. A label counts as its original, or as its short text if you've edited it so that it can't be rebuilt.
-- There's one caption for each label. Different labels have different captions, and a repeated label has the same one each time. Two captions can still look alike, if they differ only in an invisible character, a last space or how an accent is encoded.
+- There's one caption for each label. Different labels have different captions, and a repeated label has the same one each time.
+- Two captions look the same only if their labels do, and if those labels are different, both are shown whole. Telling whether two texts look the same is only tested.
 - A caption is empty only if its label was.
 - A caption is marked too wide exactly when it's wider than the width. That words are dropped to make it fit is only tested.
 - With the same rule, a label's caption doesn't depend on the labels' order or on how often each is repeated.

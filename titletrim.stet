@@ -67,8 +67,9 @@ pub fn Trimmed.add(edit self, label: Str) {
 }
 
 // Shows the labels with no nested headings, as a title and a caption for each. Different labels get
-// different captions, so adding a label may change the others'. Words are dropped to fit `width`,
-// which is in columns, and a caption that still doesn't fit is marked.
+// different captions, which look the same only if the labels do. So adding a label may change the
+// others'. Words are dropped to fit `width`, which is in columns, and a caption that still doesn't
+// fit is marked.
 pub fn Trimmed.flat(self, width: Int? = none) -> FlatList {
   claim result.captions.size == @labels.size
   claim every a in 0..@labels.size {

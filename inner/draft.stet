@@ -2,6 +2,7 @@
 
 import unicode { display_width }
 import ./heading { gap }
+import ./looks { look_of }
 import ./wording { Wording }
 
 // What a flat list shows for a label. It's too wide if it couldn't be made to fit the width.
@@ -16,10 +17,12 @@ pub spec fn Caption.is_sound(self, label: Str, width: Int?) -> Bool {
 // One of a label's words, and what follows it up to the next one or the label's end.
 type Part { word: Text, after: Text, is_in_short: Bool = false, is_needed: Bool = false }
 
-// What's been decided so far about a label's caption. `lead` is what the short label has before its
-// first word, and `short_end` is the index of its last one.
+// What's been decided so far about a label's caption. Labels that look the same have the same
+// `look_id`. `lead` is what the short label has before its first word, and `short_end` is the index
+// of its last one.
 pub type Draft {
   pub readonly original: Text,
+  look_id: Size,
   lead: Text,
   parts: List<Part>,
   short_end: Size,
@@ -29,7 +32,7 @@ pub type Draft {
   claim @is_whole or any part in @parts { part.is_needed }
 
 // `short` is what a rule left of `whole`.
-pub fn Draft.new(whole: Wording, short: Wording) -> Draft {
+pub fn Draft.new(whole: Wording, short: Wording, look_id: Size) -> Draft {
   proved require whole.is_in_order()
   claim result.original == whole.text
 
@@ -49,7 +52,7 @@ pub fn Draft.new(whole: Wording, short: Wording) -> Draft {
 
   lead = short.text[..short.words.first()?.start else 0]
   short_end = short.words.last()?.index else 0
-  Draft { original: whole.text, lead, parts, short_end, is_whole: short.words.is_empty() }
+  Draft { original: whole.text, look_id, lead, parts, short_end, is_whole: short.words.is_empty() }
 }
 
 pub fn Draft.caption(self, width: Int?) -> Caption {
@@ -109,7 +112,7 @@ fn Draft.after(self, index: Size, next: Size?) -> Str {
   if next is not none { gap } else if index < @short_end { "…" } else { "" }
 }
 
-// Gives more to the drafts of some different labels whose captions are the same.
+// Gives more to the drafts of some different labels whose captions look the same.
 pub fn tell_apart(edit drafts: [Draft], clash: [Size]) {
   claim every at, draft in drafts { draft.original == (old drafts)[at].original }
 
@@ -122,16 +125,24 @@ pub fn tell_apart(edit drafts: [Draft], clash: [Size]) {
     }
   }
 
-  if is_any_new { return }
-  for at in clash { drafts[at].is_whole = true }
+  // No word can tell apart labels that look the same themselves.
+  var counts = Map<Size, Int>()
+  for at in clash { counts.increment(drafts[at].look_id) }
+  for at in clash {
+    if not is_any_new or counts.get(drafts[at].look_id) != 1 { drafts[at].is_whole = true }
+  }
 }
 
 // The first place where the labels' words aren't all alike. If there's none, it's past their ends.
 fn first_difference(drafts: [Draft], clash: [Size]) -> Size {
   first = drafts[clash[0]].parts
   for place, part in first {
-    if clash.any(at => drafts[at].parts.get(place)?.word != part.word) { return place }
+    if not clash.all(at => drafts[at].has_alike(place, part.word)) { return place }
   }
 
   first.size
+}
+
+fn Draft.has_alike(self, place: Size, word: Str) -> Bool {
+  @parts.get(place) is some(part) and (part.word == word or look_of(part.word) == look_of(word))
 }
