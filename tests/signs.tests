@@ -73,3 +73,21 @@ test "a rule that was saved earlier no longer cuts an amount after its currency"
   expect short_under(`{"start":"Balance -CHF ","middles":[],"end":""}`, "Balance -CHF 50.00")
     == "Balance -CHF 50.00"
 }
+
+test "a number keeps the decimal comma that it starts with" {
+  numbers: List<Text> = ["-,45", "-,30", "-,12", "-,08", ",20"]
+  labels = numbers.map(number => "Korrelation r={number}")
+  expect captions(labels) == numbers and title(labels) == "Korrelation r=…"
+  expect outline(["Signifikant bei p<,05", "Signifikant bei p<,01"])
+    == ["Signifikant bei …", "  p<,05", "  p<,01"]
+}
+
+test "a comma after any other symbol, or after a sign that ends a word, still separates" {
+  word = each("5%", "A+", "A-")
+  expect outline(["Share {word},2020", "Share {word},2021"])
+    == ["Share {word},…", "  2020", "  2021"]
+}
+
+test "a rule that was saved earlier no longer cuts after a decimal comma" {
+  expect short_under(`{"start":"r=-,","middles":[],"end":""}`, "r=-,45") == "r=-,45"
+}
