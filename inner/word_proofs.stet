@@ -24,6 +24,7 @@ spec fn is_unbreakable(chars: [Char], at: Int, cuts_at_hyphens: Bool) -> Bool {
     or is_inner_mark(chars, at, cuts_at_hyphens)
     or is_sign(chars, at - 1)
     or is_last_minus(chars, at)
+    or is_decimal_comma(chars, at - 1)
     or brackets.is_in_phrase(chars, at)
 }
 
@@ -77,6 +78,16 @@ spec fn begins_number(left: Char?, mark: Char, right: Char) -> Bool {
   is_digit(right) and (mark is '-' | '–' or (mark == '.' and left != '.'))
 }
 
+// Whether a comma is between a comparison and a digit, perhaps after a sign, as in "p<,05" and
+// "r=-,45".
+spec fn is_decimal_comma(chars: [Char], at: Int) -> Bool {
+  if not (0 < at < chars.size - 1 and chars[at] == ',' and is_digit(chars[at + 1])) { return false }
+  is_common_comparison(chars[at - 1])
+    or (at > 1 and is_common_comparison(chars[at - 2]) and chars[at - 1] is '-' | '–' | '−' | '+')
+}
+
+spec fn is_common_comparison(char: Char) -> Bool { char is '=' | '<' | '>' | '≤' | '≥' | '≠' | '≈' }
+
 // Whether a word has a visible character that's neither a space nor one of the separating marks.
 pub spec fn is_more_than_separators(cells: [Cell], word: Word) -> Bool {
   any cell in cells {
@@ -99,7 +110,10 @@ spec fn offset_of(cells: [Cell], text_size: Int, at: Int) -> Int {
 // The rest is about how `find` works.
 
 spec fn is_attached(chars: [Char], at: Int, cuts_at_hyphens: Bool) -> Bool {
-  is_inner_mark(chars, at, cuts_at_hyphens) or is_sign(chars, at) or is_last_minus(chars, at)
+  is_inner_mark(chars, at, cuts_at_hyphens)
+    or is_sign(chars, at)
+    or is_last_minus(chars, at)
+    or is_decimal_comma(chars, at)
 }
 
 spec fn Run.char_before_last(self) -> Char? {

@@ -91,6 +91,26 @@ test "a number is one word, however its sign, digits, fraction and exponent are 
   }
 }
 
+test "after a comparison or a sign, a decimal comma is cut just as a decimal point is" {
+  comparisons: List<Text> = ["=", "<", ">", "<=", ">=", "!=", "≤", "≥", "≠", "≈", "＝", "＜", "⩽"]
+  signs: List<Text> = ["-", "–", "−", "+", "\u{2011}", "＋", "±"]
+  starts = combinations([["r", "r ", "2", "(a)"], comparisons, signs + [""]])
+    + combinations([["", "r ", "r:", "r;", "r, ", "A-/", "r “"], signs])
+
+  digits = each("45", "٤٥")
+  cuts_at_hyphens = each(false, true)
+  for start in starts {
+    expect words_of("{start},{digits} now", cuts_at_hyphens)
+      == words_of("{start}.{digits} now", cuts_at_hyphens).map(word => word.replace(".", ","))
+  }
+}
+
+test "a comma is no decimal mark after a word, even one that ends with a sign" {
+  word = each("a", "5%", "A+", "C++", "A-", "100–", "A−", "100.-", "Wham!-", "(a)-", "“a”+")
+  expect words_of("{word},45", each(false, true)) == [word, "45"]
+  expect words_of("r=,a r:,5 r=,,5 r=,½") == ["r", "a", "r", "5", "r", "5", "r", "½"]
+}
+
 const currencies: List<Text> = ["R", "zł", "CHF", "руб", "円", "€", "R$", "CAD$", "$US"]
 
 test "a sign, a currency and a number are one word, however they're written" {

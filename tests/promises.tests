@@ -41,6 +41,9 @@ const atoms: List<Text> = [
   "-CHF 3.14",
   "-CHF 3.15",
   "+Rs.500",
+  "+,45",
+  "p<,05",
+  "p<,01",
   "1,000",
   "1,001",
   "12:30",

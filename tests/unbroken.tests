@@ -21,6 +21,11 @@ const patterns: List<Pattern> = always_whole.map(whole => Pattern { whole }) + [
   Pattern { before: " ", whole: "-a 0" },
   Pattern { before: " ", whole: "-a.0" },
   Pattern { before: " ", whole: "-a$. 0" },
+  Pattern { before: " ", whole: "-,0" },
+  Pattern { before: "<", whole: "-,0" },
+  Pattern { before: "<", whole: ",0" },
+  Pattern { before: ">", whole: ",0" },
+  Pattern { before: "/", whole: "-,0" },
   Pattern { before: ",", whole: "-0" },
   Pattern { before: ",", whole: "-a 0" },
   Pattern { before: " ", whole: "0 000", after: " " },
