@@ -44,6 +44,7 @@
 - A comma, a colon, a slash or a dash between two digits is inside the number. That includes the fullwidth ones, and the Arabic comma. So is a middle dot, or a no-break or thin space.
 - Up to three digits before a fraction are part of it, as in "1 1/2". A dash just after "=" or ":" is a sign, as in "x=-inf".
 - A minus sign is "−", an en dash or any hyphen, but not a longer dash. "±" counts as a plus or minus sign too.
+- The comparison signs are "=", "<" and ">" in any width, and Unicode's others for equality and order, such as "≈" and "≤", but not "~". A decimal comma that starts a number is only ever the ASCII one. A sign that touches a comparison or an opening quotation mark doesn't count as ending a word, so "r<-,45" stays whole.
 - A sign before a currency begins a word if it starts the label, or follows a space, a separator, a comparison sign or an opening quotation mark. So "x,-CHF 50" keeps its sign, and "x,-Q1" keeps its hyphen. One just after another dash doesn't, as in "Sales--Q1".
 - A currency's letters may be of any case or script, and its sign may come before or after them. The space after it may be a tab or a line break. The number is read as if it stood alone, so "-R1 000" and "-USD $50" stay whole.
 - A phrase in round or angle brackets that touches a word is part of it, so "Revenue(USD)" isn't cut.

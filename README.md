@@ -153,6 +153,8 @@ These can be unclear too, so each has one simple rule, which has a limit. A save
 
 **A sign before a currency.** A plus or minus sign that begins a word, a currency and a number are all one number, as in `-CHF 50.00`, `-R$ 50,00` and `+Rs.500`. A currency is one to three letters, a currency sign, or both, and a period, one space or both may follow it. The limit is that any such letters count, so `-n 5` stays whole too, while `-EURO 50` and `- CHF 50` can be cut from their signs. With no sign, `CHF 50` can be cut.
 
+**A decimal comma.** A comma before a digit belongs to the number if it directly follows a comparison sign, as in `p<,05`, or a plus or minus sign that doesn't end a word, as in `r=-,45`. The limit is that `r:,45` is cut after its comma, like `5%,2020` and `A-,2020`, while `List<T>,2020` isn't, since its bracket looks like a comparison.
+
 ## What's proved, and what's tested
 These are proved for every call that returns, both of `trim` and of `apply` with any rule, even one written by hand:
 - `rebuild` gives back the original label exactly.
@@ -164,6 +166,7 @@ These are proved for every call that returns, both of `trim` and of `apply` with
   - between one of those characters and one of those hyphens or an en dash, as in `AA-`, if what comes next is the label's end, a space, or a separator other than a dash or a period
   - beside one of `. , : / - – · ， ： ／ ،` between two digits
   - between a digit and the `-`, `–` or `.` before it, unless that mark follows a letter, as in `Fig.5`, or is a second period, as in `1..5`
+  - between a digit and the comma before it, if that follows one of `= < > ≤ ≥ ≠ ≈`, with or without one of `- – − +` between them
   - between a bracket and its partner, for the pairs `() [] {} <> （） ［］ 【】 「」 《》 ＜＞ ﹤﹥ ≪≫`. Other brackets and mixed pairs, as in `[0, 10)`, are covered too, if the brackets inside them are balanced. Angle brackets have to be a matching pair and touch what they enclose, which may have an arrow in it, as in `<a -> b>`.
 - No cut falls inside one of the rule's names, wherever a label has its exact text. A rule from `trim` has every name that you listed.
 - `trim` returns every label in its place, just as its rule would trim it.
@@ -180,7 +183,7 @@ These are proved for every call of `flat` that returns, with any rule and at any
 The proofs on cuts rely on two jobs that are only tested. One is dividing the text into visible characters, so that an accent stays with its letter and an emoji stays whole. The other is telling which characters are letters, digits, spaces, separators, brackets and parts of arrows. Letters, digits, spaces and separators are tried on every character that Unicode has assigned.
 
 These are only tested, on examples and generated labels:
-- These words and numbers stay whole too: abbreviations such as `U.S.A.` and `M.Sc.`, grouped digits such as `12 500`, `1e-5`, `1 1/2`, `-$5`, `-CHF 50`, `-.5`, a last minus beside a period or a bracket, as in `100.-`, closing quotation marks, other symbols, rarer hyphens, and a phrase that's part of a word, as in `student(s)`. The cuts in odd text are compared with a plain model, in tests/unbroken.tests.
+- These words and numbers stay whole too: abbreviations such as `U.S.A.` and `M.Sc.`, grouped digits such as `12 500`, `1e-5`, `1 1/2`, `-$5`, `-CHF 50`, `-.5`, `-,5`, a last minus beside a period or a bracket, as in `100.-`, closing quotation marks, other symbols, rarer hyphens, and a phrase that's part of a word, as in `student(s)`. The cuts in odd text are compared with a plain model, in tests/unbroken.tests.
 - Each subgroup saves enough, and the labels that are left over share no single beginning, middle or ending that's worth another. What *all* labels share is lifted, which is tested on examples alone. A package that trimmed nothing would satisfy the proofs. The grouping is greedy, so it may not be the one that saves the most.
 - A caption shows a name whole or not at all, and names join no more words than they have to. The words are compared with a plain model, in tests/plain_names.tests.
 - The title is right, and a caption shows the right words, each of them whole. Both are compared with a plain model, in tests/plain_captions.tests. Showing every label whole would satisfy the proofs.

@@ -78,15 +78,17 @@ spec fn begins_number(left: Char?, mark: Char, right: Char) -> Bool {
   is_digit(right) and (mark is '-' | '–' or (mark == '.' and left != '.'))
 }
 
-// Whether a comma is between a comparison and a digit, perhaps after a sign, as in "p<,05" and
-// "r=-,45".
 spec fn is_decimal_comma(chars: [Char], at: Int) -> Bool {
-  if not (0 < at < chars.size - 1 and chars[at] == ',' and is_digit(chars[at + 1])) { return false }
-  is_common_comparison(chars[at - 1])
-    or (at > 1 and is_common_comparison(chars[at - 2]) and chars[at - 1] is '-' | '–' | '−' | '+')
+  0 <= at < chars.size - 1
+    and begins_decimals(chars.get(at - 2), chars.get(at - 1), chars[at], chars[at + 1])
 }
 
-spec fn is_common_comparison(char: Char) -> Bool { char is '=' | '<' | '>' | '≤' | '≥' | '≠' | '≈' }
+// Whether a character is a comma between a comparison and a digit, perhaps after a sign, as in
+// "p<,05" and "r=-,45".
+spec fn begins_decimals(far_left: Char?, left: Char?, mark: Char, right: Char) -> Bool {
+  comparison = if left is some('-' | '–' | '−' | '+') { far_left } else { left }
+  comparison is some('=' | '<' | '>' | '≤' | '≥' | '≠' | '≈') and mark == ',' and is_digit(right)
+}
 
 // Whether a word has a visible character that's neither a space nor one of the separating marks.
 pub spec fn is_more_than_separators(cells: [Cell], word: Word) -> Bool {
@@ -110,14 +112,39 @@ spec fn offset_of(cells: [Cell], text_size: Int, at: Int) -> Int {
 // The rest is about how `find` works.
 
 spec fn is_attached(chars: [Char], at: Int, cuts_at_hyphens: Bool) -> Bool {
+  opaque
   is_inner_mark(chars, at, cuts_at_hyphens)
     or is_sign(chars, at)
     or is_last_minus(chars, at)
     or is_decimal_comma(chars, at)
 }
 
-spec fn Run.char_before_last(self) -> Char? {
-  if @cells.size > 1 { @cells[@cells.size - 2].char } else { @before.last()?.char }
+// The character that's this many places before the run's last.
+spec fn Run.char_before_last(self, places: Int) -> Char? {
+  at = @cells.size - 1 - places
+  if at >= 0 { @cells.get(at)?.char } else { @before.get(@before.size + at)?.char }
+}
+
+spec fn Run.follows_word(self) -> Bool { @before.last()?.kind == :word }
+
+// Whether the run ends with a comma that `begins_decimals`.
+spec fn Run.has_decimal_comma(self) -> Bool {
+  @cells.last() is some(mark)
+    and mark.kind is :mark
+    and @cells.get(@cells.size - 2)?.char is not some('+' | '−')
+    and @after.first() is some(right)
+    and (@before.is_empty() or @follows_word())
+    and begins_decimals(@char_before_last(2), @char_before_last(1), mark.char, right.char)
+}
+
+// Whether there are only spaces and marks here, with a word or the label's end on each side.
+spec fn is_run(cells: [Cell], from: Int, to: Int) -> Bool {
+  0 <= from < to <= cells.size
+    and (every cell in cells[from..to] {
+      cell.kind is not :word and cell.kind == kind_of(cell.char)
+    })
+    and (from == 0 or cells[from - 1].kind is :word)
+    and (to == cells.size or kind_of(cells[to].char) is :word)
 }
 
 spec fn are_unmarked(cells: [Cell]) -> Bool {

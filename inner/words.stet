@@ -240,27 +240,45 @@ fn attach_marks(edit cells: [Cell], cuts_at_hyphens: Bool) {
     size = cells[from..].find_where(cell => cell.kind is :word) else (cells.size - from)
     to = from + size
     if size > 0 {
-      run = Run { before: cells[..from], cells: cells[from..to], after: cells[to..] }
-      (start, end) = run.separator(cuts_at_hyphens)
-
-      // A sign or an inner mark is the last in its run, and goes with the word after it. A minus
-      // that ends a word is the first.
-      prove every at in from..to {
-        if is_attached(chars, at, cuts_at_hyphens) { at < from + start or at >= from + end }
-      } by {
-        if at + 1 < chars.size { proof word_part_is_word(chars[at + 1]) }
-        proof attached_is_mark(chars, at, cuts_at_hyphens)
-        prove if is_inner_mark(chars, at, cuts_at_hyphens) or is_last_minus(chars, at) {
-          from == at
-        }
-      }
-
+      prove chars_of(cells) == chars
+      (start, end) = separator_in(cells, from, to, cuts_at_hyphens)
       for edit cell in cells[from..from + start] { cell.kind = :word }
       for edit cell in cells[from + end..to] { cell.kind = :word }
     }
 
     from = to + 1
   }
+}
+
+// Returns the separator in the run of spaces and marks at `from..to`, counting from the run's
+// start.
+fn separator_in(cells: [Cell], from: Size, to: Size, cuts_at_hyphens: Bool) -> (Int, Int) {
+  proved require is_run(cells, from, to)
+  spec chars = chars_of(cells)
+  claim (from > 0 or result.0 == 0) and (to < cells.size or result.1 == to - from)
+  claim every at in from..to {
+    if is_attached(chars, at, cuts_at_hyphens) { at < from + result.0 or at >= from + result.1 }
+  }
+
+  run = Run { before: cells[..from], cells: cells[from..to], after: cells[to..] }
+  (start, end) = run.separator(cuts_at_hyphens)
+
+  // A sign or an inner mark is the last in its run, and goes with the word after it. A minus that
+  // ends a word is the first.
+  prove every at in from..to {
+    if is_attached(chars, at, cuts_at_hyphens) { at < from + start or at >= from + end }
+  } by {
+    if at + 1 < chars.size { proof word_part_is_word(chars[at + 1]) }
+    if at > 0 { proof word_part_is_word(chars[at - 1]) }
+    proof attached_is_mark(chars, at, cuts_at_hyphens)
+    prove if is_inner_mark(chars, at, cuts_at_hyphens) { from == at and end == 0 }
+    prove if is_last_minus(chars, at) { from == at and (start > 0 or end == 0) }
+    prove if is_sign(chars, at) { at == to - 1 and end < to - from }
+    prove if is_decimal_comma(chars, at) { at == to - 1 }
+    prove if is_decimal_comma(chars, at) { run.has_decimal_comma() }
+  }
+
+  (start, end)
 }
 
 // An unbroken run of spaces and marks, with the rest of its label on either side.
@@ -278,12 +296,16 @@ fn Run.separator(self, cuts_at_hyphens: Bool) -> (Int, Int) {
   }
 
   claim if @cells.last() is some(mark) and mark.kind is :mark and @after.first() is some(right) {
-    if begins_number(@char_before_last(), mark.char, right.char) { result.1 < @cells.size }
+    if begins_number(@char_before_last(1), mark.char, right.char) { result.1 < @cells.size }
   }
 
+  claim if @has_decimal_comma() { result.1 < @cells.size }
+
   // A minus that ends a word goes with it.
-  claim if @before.last() is some(left) and @cells.first() is some(mark) and mark.kind is :mark {
-    if (@cells.size > 1 or @after.is_empty())
+  claim if @before.last() is some(left) and @cells.first() is some(mark) {
+    if left.kind is :word
+        and mark.kind is :mark
+        and (@cells.size > 1 or @after.is_empty())
         and ends_with_minus(left.char, mark.char, @cells.get(1)?.char) {
       result.0 > 0 or result.1 == 0
     }
@@ -293,7 +315,18 @@ fn Run.separator(self, cuts_at_hyphens: Bool) -> (Int, Int) {
     return (0, 0)
   }
 
+  prove if @follows_word() and @cells is [mark, next] and is_dash(mark.char) {
+    @sign_size() == 0 or is_dash(next.char) or next.char == '.'
+  }
+
   end = @cells.size - @marks_of_next_word()
+  prove if @follows_word()
+      and @cells is [mark, next, ..]
+      and mark.kind is :mark
+      and is_dash(mark.char) {
+    end > 1 or is_dash(next.char) or next.char == '.'
+  }
+
   (@marks_of_previous_word(end), end)
 }
 
@@ -520,6 +553,8 @@ fn Run.marks_of_next_word(self) -> Int {
 // Counts the marks at the run's start that end the previous word, out of those before `end`. This
 // is what gives "Wham! - YouTube" the same separator as "Queen - YouTube".
 fn Run.marks_of_previous_word(self, end: Int) -> Int {
+  claim if @before.is_empty() { result == 0 } else { result >= @end_of_last_minus(end) }
+
   if @before.is_empty() { return 0 }
   from = @end_of_last_minus(end)
   rest = @cells[from..end]
@@ -577,7 +612,7 @@ fn Run.end_of_last_minus(self, end: Int) -> Size {
   size
 }
 
-// Counts the marks at the run's end that could be the minus sign and decimal point of a number.
+// Counts the marks at the run's end that could be the minus sign and decimal mark of a number.
 fn Run.sign_size(self) -> Int {
   if not starts_with_amount(@after) {
     // Just after "=" or ":", a dash is a sign whatever follows it, as in "x=-inf".
@@ -585,10 +620,25 @@ fn Run.sign_size(self) -> Int {
     return if is_sign or @ends_with_sign_of_currency() { 1 } else { 0 }
   }
 
-  var size = 0
-  if @cells.last()?.char == '.' and @cells.get(@cells.size - 2)?.char != '.' { size += 1 }
+  has_point = @cells.last()?.char == '.' and @cells.get(@cells.size - 2)?.char != '.'
+  var size = if has_point or @ends_with_decimal_comma() { 1 } else { 0 }
   if @cells.get(@cells.size - size - 1) is some(cell) and is_dash(cell.char) { size += 1 }
   size
+}
+
+// As in "p<,05" and "r=-,45", but not "5%,2020" or "A-,2020".
+fn Run.ends_with_decimal_comma(self) -> Bool {
+  claim if @has_decimal_comma() { result }
+  claim if result and @follows_word() and @before.last() is some(left) and is_letter(left.char) {
+    @cells.size > 2 or (@cells.size == 2 and not is_dash(@cells[0].char))
+  }
+
+  if @cells.last()?.char != ',' or not has_digit(@after, 0) { return false }
+  if @cells is [.., mark, _] {
+    return is_comparison(mark.char) or @has_minus_sign(@cells.size - 2)
+  }
+
+  @before.last() is some(left) and (is_comparison(left.char) or ends_with_sign(@before))
 }
 
 // As in "x,-CHF 50", but not "Sales--Q1".
