@@ -91,3 +91,19 @@ test "a comma after any other symbol, or after a sign that ends a word, still se
 test "a rule that was saved earlier no longer cuts after a decimal comma" {
   expect short_under(`{"start":"r=-,","middles":[],"end":""}`, "r=-,45") == "r=-,45"
 }
+
+test "two hyphens before a digit make no minus" {
+  expect outline(["United States--History--19th century", "United States--History--20th century"])
+    == ["United States--… century", "  History--19th", "  History--20th"]
+  expect outline(["Years 1990--2000", "Years 1990--2010"])
+    == ["Years …", "  1990--2000", "  1990--2010"]
+  expect captions(["Sales--2020", "Sales--2021"]) == ["Sales--2020", "Sales--2021"]
+}
+
+test "with cuts at hyphens, the second of two is still a minus" {
+  expect outline(["lr--5", "lr--3"], cuts_at_hyphens: true) == ["lr-…", "  -5", "  -3"]
+}
+
+test "a rule that was saved earlier no longer cuts between two hyphens" {
+  expect short_under(`{"start":"Sales-","middles":[],"end":""}`, "Sales--2020") == "Sales--2020"
+}
