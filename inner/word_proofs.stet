@@ -22,6 +22,8 @@ spec fn is_unbreakable(chars: [Char], at: Int, cuts_at_hyphens: Bool) -> Bool {
   (is_word_part(chars[at - 1]) and is_word_part(chars[at]))
     or is_inner_mark(chars, at - 1, cuts_at_hyphens)
     or is_inner_mark(chars, at, cuts_at_hyphens)
+    or is_in_double_hyphen(chars, at - 1, cuts_at_hyphens)
+    or is_in_double_hyphen(chars, at, cuts_at_hyphens)
     or is_sign(chars, at - 1)
     or is_last_minus(chars, at)
     or is_decimal_comma(chars, at - 1)
@@ -37,6 +39,21 @@ spec fn is_word_part(char: Char) -> Bool {
 
 spec fn is_inner_mark(chars: [Char], at: Int, cuts_at_hyphens: Bool) -> Bool {
   0 < at < chars.size - 1 and joins(chars[at - 1], chars[at], chars[at + 1], cuts_at_hyphens)
+}
+
+// Whether a character is one of two hyphens that are inside a word.
+spec fn is_in_double_hyphen(chars: [Char], at: Int, cuts_at_hyphens: Bool) -> Bool {
+  not cuts_at_hyphens and (starts_double_hyphen(chars, at) or starts_double_hyphen(chars, at - 1))
+}
+
+spec fn starts_double_hyphen(chars: [Char], at: Int) -> Bool {
+  0 < at < chars.size - 2
+    and is_double_hyphen(chars[at - 1], chars[at], chars[at + 1], chars[at + 2])
+}
+
+// Whether two characters are hyphens between a word and a digit, as in "Sales--2020".
+spec fn is_double_hyphen(left: Char, first: Char, second: Char, right: Char) -> Bool {
+  is_word_part(left) and is_common_hyphen(first) and is_common_hyphen(second) and is_digit(right)
 }
 
 // Whether a character is a number's mark between two digits, or a hyphen that's inside a word.
@@ -114,6 +131,7 @@ spec fn offset_of(cells: [Cell], text_size: Int, at: Int) -> Int {
 spec fn is_attached(chars: [Char], at: Int, cuts_at_hyphens: Bool) -> Bool {
   opaque
   is_inner_mark(chars, at, cuts_at_hyphens)
+    or is_in_double_hyphen(chars, at, cuts_at_hyphens)
     or is_sign(chars, at)
     or is_last_minus(chars, at)
     or is_decimal_comma(chars, at)

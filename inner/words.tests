@@ -269,6 +269,19 @@ test "a dash doesn't end a word if another word or dash follows, or if it's a lo
   expect words_of("a-b a-(b) a -", cuts_at_hyphens: true) == ["a", "b", "a", "(b)", "a"]
 }
 
+test "no hyphen that touches a word's end passes for the minus of a number after it" {
+  word = each("Sales", "1990", "5%", "(a b)", "“a”", "U.S.", "3.", "Wham!", "Why?", "東京")
+  hyphens: List<Text> = ["-", "\u{2011}", "\u{ff0d}"]
+  for rest in combinations([hyphens, hyphens + [""], ["5", "19th", "٥", "1.5"]]) {
+    expect words_of("a {word}{rest} z") == ["a", word + rest, "z"]
+  }
+}
+
+test "other runs of dashes still separate words" {
+  expect words_of("a--b a---5 a–-5 x=--5") == ["a", "b", "a", "-5", "a", "-5", "x", "-5"]
+  expect words_of("a--5 1--5", cuts_at_hyphens: true) == ["a", "-5", "1", "-5"]
+}
+
 test "a dotted name is still cut at its periods" {
   name = each("accel.x", "Accel.X", "host.cpu.0", "Q1.Ab.food", "Q1A.food", "Q.1", "x.mean")
   expect words_of(name) == name.split('.').map(part => "{part}")

@@ -41,7 +41,8 @@ const patterns: List<Pattern> = always_whole.map(whole => Pattern { whole }) + [
   Pattern { whole: "a.-", after: " " },
 ]
 
-const hyphenated: List<Pattern> = [Pattern { whole: "a-a" }, Pattern { whole: "a-0" }]
+const hyphenated: List<Pattern> =
+  ["a-a", "a-0", "a--0", "0--0", "a.--0"].map(whole => Pattern { whole })
 
 // Any letter is an "a", any digit is a "0", and anything that the model doesn't know is a "#".
 fn shape_of(char: Char) -> u8 {
