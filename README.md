@@ -155,6 +155,8 @@ These can be unclear too, so each has one simple rule, which has a limit. A save
 
 **A decimal comma.** A comma before a digit belongs to the number if it directly follows a comparison sign, as in `p<,05`, or a plus or minus sign that doesn't end a word, as in `r=-,45`. The limit is that `r:,45` is cut after its comma, like `5%,2020` and `A-,2020`, while `List<T>,2020` isn't, since its bracket looks like a comparison.
 
+**Two hyphens before a digit.** After a word, they could be a dash, or a hyphen and a minus. So they're inside one word, as in `Sales--2020`. The limit is that the word before them can't be lifted, and that the last hyphen is still taken for a minus in `Sales---2020` and `Sales--$5`. With `cuts_at_hyphens` it's a minus too, so `lr--5` gives `-5`.
+
 ## What's proved, and what's tested
 These are proved for every call that returns, both of `trim` and of `apply` with any rule, even one written by hand:
 - `rebuild` gives back the original label exactly.
@@ -162,7 +164,7 @@ These are proved for every call that returns, both of `trim` and of `apply` with
 - A short label is empty only if the original was. If anything was taken out, it still has one of the original's words, whole, and that word is more than spaces and separators.
 - Every cut, under any depth of headings, is at the edge of what the package takes for a word in the original. That's not always what you'd call a word, but no cut ever falls:
   - between two characters that are each a letter or a digit of any script, a currency sign, or one of `' ’ % + # & @`
-  - beside a hyphen between two of those, unless `cuts_at_hyphens` is set. The proof covers the ASCII, Unicode, non-breaking, fullwidth, Armenian and Hebrew hyphens.
+  - beside a hyphen between two of those, or two hyphens between one of those and a digit, unless `cuts_at_hyphens` is set. The proof covers the ASCII, Unicode, non-breaking, fullwidth, Armenian and Hebrew hyphens.
   - between one of those characters and one of those hyphens or an en dash, as in `AA-`, if what comes next is the label's end, a space, or a separator other than a dash or a period
   - beside one of `. , : / - – · ， ： ／ ،` between two digits
   - between a digit and the `-`, `–` or `.` before it, unless that mark follows a letter, as in `Fig.5`, or is a second period, as in `1..5`
@@ -183,7 +185,7 @@ These are proved for every call of `flat` that returns, with any rule and at any
 The proofs on cuts rely on two jobs that are only tested. One is dividing the text into visible characters, so that an accent stays with its letter and an emoji stays whole. The other is telling which characters are letters, digits, spaces, separators, brackets and parts of arrows. Letters, digits, spaces and separators are tried on every character that Unicode has assigned.
 
 These are only tested, on examples and generated labels:
-- These words and numbers stay whole too: abbreviations such as `U.S.A.` and `M.Sc.`, grouped digits such as `12 500`, `1e-5`, `1 1/2`, `-$5`, `-CHF 50`, `-.5`, `-,5`, a last minus beside a period or a bracket, as in `100.-`, closing quotation marks, other symbols, rarer hyphens, and a phrase that's part of a word, as in `student(s)`. The cuts in odd text are compared with a plain model, in tests/unbroken.tests.
+- These words and numbers stay whole too: abbreviations such as `U.S.A.` and `M.Sc.`, grouped digits such as `12 500`, `1e-5`, `1 1/2`, `-$5`, `-CHF 50`, `-.5`, `-,5`, a last minus beside a period or a bracket, as in `100.-`, two hyphens after one, as in `U.S.--2020`, closing quotation marks, other symbols, rarer hyphens, and a phrase that's part of a word, as in `student(s)`. The cuts in odd text are compared with a plain model, in tests/unbroken.tests.
 - Each subgroup saves enough, and the labels that are left over share no single beginning, middle or ending that's worth another. What *all* labels share is lifted, which is tested on examples alone. A package that trimmed nothing would satisfy the proofs. The grouping is greedy, so it may not be the one that saves the most.
 - A caption shows a name whole or not at all, and names join no more words than they have to. The words are compared with a plain model, in tests/plain_names.tests.
 - The title is right, and a caption shows the right words, each of them whole. Both are compared with a plain model, in tests/plain_captions.tests. Showing every label whole would satisfy the proofs.

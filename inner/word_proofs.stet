@@ -145,7 +145,38 @@ spec fn Run.char_before_last(self, places: Int) -> Char? {
 
 spec fn Run.follows_word(self) -> Bool { @before.last()?.kind == :word }
 
-// Whether the run ends with a comma that `begins_decimals`.
+// These say of a run what `is_attached` says of its characters.
+
+spec fn Run.is_joining(self, cuts_at_hyphens: Bool) -> Bool {
+  @cells is [only]
+    and @before.last() is some(left)
+    and @after.first() is some(right)
+    and joins(left.char, only.char, right.char, cuts_at_hyphens)
+}
+
+spec fn Run.has_double_hyphen(self) -> Bool {
+  @cells is [first, second]
+    and @before.last() is some(left)
+    and @after.first() is some(right)
+    and is_double_hyphen(left.char, first.char, second.char, right.char)
+}
+
+spec fn Run.has_sign(self) -> Bool {
+  @cells.last() is some(mark)
+    and mark.kind is :mark
+    and @after.first() is some(right)
+    and begins_number(@char_before_last(1), mark.char, right.char)
+}
+
+spec fn Run.has_last_minus(self) -> Bool {
+  @before.last() is some(left)
+    and left.kind is :word
+    and @cells.first() is some(mark)
+    and mark.kind is :mark
+    and (@cells.size > 1 or @after.is_empty())
+    and ends_with_minus(left.char, mark.char, @cells.get(1)?.char)
+}
+
 spec fn Run.has_decimal_comma(self) -> Bool {
   @cells.last() is some(mark)
     and mark.kind is :mark

@@ -270,9 +270,14 @@ fn separator_in(cells: [Cell], from: Size, to: Size, cuts_at_hyphens: Bool) -> (
   } by {
     if at + 1 < chars.size { proof word_part_is_word(chars[at + 1]) }
     if at > 0 { proof word_part_is_word(chars[at - 1]) }
+    if at > 1 { proof word_part_is_word(chars[at - 2]) }
+    if at + 2 < chars.size { proof word_part_is_word(chars[at + 2]) }
     proof attached_is_mark(chars, at, cuts_at_hyphens)
     prove if is_inner_mark(chars, at, cuts_at_hyphens) { from == at and end == 0 }
     prove if is_last_minus(chars, at) { from == at and (start > 0 or end == 0) }
+    prove if starts_double_hyphen(chars, at) { from == at and to == at + 2 }
+    prove if starts_double_hyphen(chars, at - 1) { from == at - 1 and to == at + 1 }
+    prove if is_in_double_hyphen(chars, at, cuts_at_hyphens) { run.has_double_hyphen() }
     prove if is_sign(chars, at) { at == to - 1 and end < to - from }
     prove if is_decimal_comma(chars, at) { at == to - 1 }
     prove if is_decimal_comma(chars, at) { run.has_decimal_comma() }
@@ -291,46 +296,29 @@ fn Run.separator(self, cuts_at_hyphens: Bool) -> (Int, Int) {
   claim if @after.is_empty() { result.1 == @cells.size }
 
   // A mark that joins its neighbors separates nothing, and a sign goes with its number.
-  claim if @cells is [only] and @before.last() is some(left) and @after.first() is some(right) {
-    if joins(left.char, only.char, right.char, cuts_at_hyphens) { result.1 == 0 }
+  claim if @is_joining(cuts_at_hyphens) or (@has_double_hyphen() and not cuts_at_hyphens) {
+    result.1 == 0
   }
 
-  claim if @cells.last() is some(mark) and mark.kind is :mark and @after.first() is some(right) {
-    if begins_number(@char_before_last(1), mark.char, right.char) { result.1 < @cells.size }
-  }
-
-  claim if @has_decimal_comma() { result.1 < @cells.size }
+  claim if @has_sign() or @has_decimal_comma() { result.1 < @cells.size }
 
   // A minus that ends a word goes with it.
-  claim if @before.last() is some(left) and @cells.first() is some(mark) {
-    if left.kind is :word
-        and mark.kind is :mark
-        and (@cells.size > 1 or @after.is_empty())
-        and ends_with_minus(left.char, mark.char, @cells.get(1)?.char) {
-      result.0 > 0 or result.1 == 0
-    }
-  }
+  claim if @has_last_minus() { result.0 > 0 or result.1 == 0 }
 
   if @is_inside_number() or @is_inside_word(cuts_at_hyphens) or @is_before_closing_quote() {
     return (0, 0)
   }
 
-  prove if @follows_word() and @cells is [mark, next] and is_dash(mark.char) {
-    @sign_size() == 0 or is_dash(next.char) or next.char == '.'
-  }
-
   end = @cells.size - @marks_of_next_word()
-  prove if @follows_word()
-      and @cells is [mark, next, ..]
-      and mark.kind is :mark
-      and is_dash(mark.char) {
-    end > 1 or is_dash(next.char) or next.char == '.'
-  }
-
   (@marks_of_previous_word(end), end)
 }
 
 fn Run.is_inside_number(self) -> Bool {
+  claim if @is_joining(cuts_at_hyphens: true) { result }
+
+  // As in "'-,5", where the minus and the comma could each go with a different word.
+  claim if @has_last_minus() and @cells.size == 2 { result or @sign_size() == 0 }
+
   left = @before.last() else return false
 
   // As in "p<-.05". After a letter, as in "Fig.5", one mark is needed as the separator.
@@ -476,8 +464,18 @@ fn digits_from(cells: [Cell], from: Int) -> Int {
 }
 
 fn Run.is_inside_word(self, cuts_at_hyphens: Bool) -> Bool {
+  claim if result { not @before.is_empty() and not @after.is_empty() }
+  claim if @has_double_hyphen() and not cuts_at_hyphens { result }
+  claim if @is_joining(cuts_at_hyphens) { result or @is_joining(cuts_at_hyphens: true) }
+
   if @before.is_empty() or @after.is_empty() { return false }
   follows_letter = has_letter(@before, @before.size - 1)
+
+  // In "Sales--2020" and "U.S.--2020", a cut would either make up a minus or lose one.
+  if @cells is [.., first, second] and is_hyphen(first.char) and is_hyphen(second.char) {
+    at = @cells.size - 2
+    return not cuts_at_hyphens and has_digit(@after, 0) and @marks_of_previous_word(at) == at
+  }
 
   // As in "U.S.-based" and "Yahoo!-owned".
   if @cells is [first, second] and first.char is '.' | '!' {
@@ -545,6 +543,10 @@ fn is_quote(char: Char) -> Bool {
 
 // Counts the marks at the run's end that begin the next word, as in "x=-5" or "about .NET".
 fn Run.marks_of_next_word(self) -> Int {
+  claim if @has_last_minus() and @cells.size > 1 {
+    result < @cells.size - 1 or (@cells.size == 2 and @sign_size() > 0)
+  }
+
   if @after.is_empty() { return 0 }
   if @cells.find_last_where(cell => cell.kind is :space) is some(at) { return @cells.size - at - 1 }
   if @before.is_empty() { @cells.size } else { min(@sign_size(), @cells.size - 1) }
@@ -553,7 +555,8 @@ fn Run.marks_of_next_word(self) -> Int {
 // Counts the marks at the run's start that end the previous word, out of those before `end`. This
 // is what gives "Wham! - YouTube" the same separator as "Queen - YouTube".
 fn Run.marks_of_previous_word(self, end: Int) -> Int {
-  claim if @before.is_empty() { result == 0 } else { result >= @end_of_last_minus(end) }
+  claim if @before.is_empty() { result == 0 }
+  claim if @has_last_minus() and (end > 1 or (end == 1 and @after.is_empty())) { result > 0 }
 
   if @before.is_empty() { return 0 }
   from = @end_of_last_minus(end)
@@ -592,12 +595,7 @@ fn Run.is_own_mark(self, at: Size) -> Bool {
 // Counts the marks up to and including the minus that ends the previous word, as in "AA-" and
 // "100.-", or returns 0 if there's none. The next word, if there is one, starts at `end`.
 fn Run.end_of_last_minus(self, end: Int) -> Size {
-  claim if @cells.first() is some(mark) and is_short_dash(mark.char) {
-    if (end > 1 and @cells.get(1) is some(next) and not is_dash(next.char))
-        or (end == 1 and @after.is_empty()) {
-      result > 0
-    }
-  }
+  claim if @has_last_minus() and (end > 1 or (end == 1 and @after.is_empty())) { result > 0 }
 
   var size = 0
   while size < end {
