@@ -446,14 +446,15 @@ fn ends_with_sign(cells: [Cell]) -> Bool {
     and may_precede_sign(cells[..cells.size - 1])
 }
 
-// Whether a plus or a minus just after these would begin a word, and not continue one. A comparison
-// or an opening quotation mark doesn't count as a word's start.
+// Whether a plus or a minus just after these would begin a word, and not continue one. A
+// comparison, an opening quotation mark or the colon in "x :-5" doesn't count as a word's start.
 fn may_precede_sign(cells: [Cell]) -> Bool {
   last = cells.last() else return true
   if last.kind is not :word or is_comparison(last.char) { return true }
-  if not is_quote(last.char) { return false }
-  outside = cells.get(cells.size - 2) else return true
-  kind_of(outside.char) is not :word and outside.char is not '.' | '!' | '?'
+  outside = cells.get(cells.size - if is_quote(last.char) { 2 } else { 1 }) else return true
+  kind_of(outside.char) is not :word
+    and not is_dash(outside.char)
+    and outside.char is not '.' | '!' | '?'
 }
 
 // Counts the digits in a row that start here.

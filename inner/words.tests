@@ -95,7 +95,7 @@ test "after a comparison or a sign, a decimal comma is cut just as a decimal poi
   comparisons: List<Text> = ["=", "<", ">", "<=", ">=", "!=", "≤", "≥", "≠", "≈", "＝", "＜", "⩽"]
   signs: List<Text> = ["-", "–", "−", "+", "\u{2011}", "＋", "±"]
   starts = combinations([["r", "r ", "2", "(a)"], comparisons, signs + [""]])
-    + combinations([["", "r ", "r:", "r;", "r, ", "A-/", "r “"], signs])
+    + combinations([["", "r ", "r:", "r;", "r, ", "A-/", "r “", "r :"], signs])
 
   digits = each("45", "٤٥")
   cuts_at_hyphens = each(false, true)
@@ -127,8 +127,8 @@ test "a sign, a currency and a number are one word, however they're written" {
   }
 }
 
-test "an amount keeps its sign after a comparison or an opening quotation mark" {
-  before = each("x<", "x >", "x<=", "x≈", "say “", `x="`)
+test "an amount keeps its sign after a comparison, an opening quotation mark or a bullet" {
+  before = each("x<", "x >", "x<=", "x≈", "say “", `x="`, "x :", "•")
   cuts_at_hyphens = each(false, true)
   for amount in combinations([["-", "–", "+"], currencies, [" 50", ".50"]]) {
     expect stays_whole(before, amount, "", cuts_at_hyphens)
