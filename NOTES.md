@@ -1,8 +1,7 @@
 # Notes
 
 ## Open questions
-- Should a name that's only spaces and separators, such as the band "!!!", count as a word? It could then be all that's left of "!!! - Wikipedia", which rule 3 forbids. So it's never parted, but it isn't a word.
-- Should a name count where it's only part of a longer word? It does now, since "New York's" and "New York-based" mustn't be parted. So "New York" also keeps "New Yorker" whole, and "Team 1" keeps "Team 12" whole.
+- Does a sign before a currency "begin a word" when it touches a separator, a comparison sign or an opening quotation mark? It does now, so that "Balance,-CHF 50" and "x<-CHF 50" can't read as credits. The cost is that "Sales,-Q1" gives "-Q1", since "Q" could be a currency.
 
 ## Rules that must always hold
 1. I can always get my label back, byte for byte, from its headings and its short label.
@@ -45,10 +44,10 @@
 - Up to three digits before a fraction are part of it, as in "1 1/2". A dash just after "=" or ":" is a sign, as in "x=-inf".
 - A minus sign is "−", an en dash or any hyphen, but not a longer dash. "±" counts as a plus or minus sign too.
 - The comparison signs are "=", "<" and ">" in any width, and Unicode's others for equality and order, such as "≈" and "≤", but not "~". A decimal comma that starts a number is only ever the ASCII one. A sign that touches a comparison or an opening quotation mark doesn't count as ending a word, so "r<-,45" stays whole.
-- A sign before a currency begins a word if it starts the label, or follows a space, a separator, a comparison sign or an opening quotation mark. So "x,-CHF 50" keeps its sign, and "x,-Q1" keeps its hyphen. One just after another dash doesn't, as in "Sales--Q1".
+- A sign before a currency begins a word if it starts the label, or follows a space, a separator, a comparison sign or an opening quotation mark. A minus just after another dash doesn't, as in "Sales--Q1".
 - A currency's letters may be of any case or script, and its sign may come before or after them. The space after it may be a tab or a line break. The number is read as if it stood alone, so "-R1 000" and "-USD $50" stay whole.
 - A phrase in round or angle brackets that touches a word is part of it, so "Revenue(USD)" isn't cut.
-- Where a label could join several subgroups, the one that saves most for each label gets it. A later label goes under the first heading that fits, in that same order.
+- Subgroups are chosen greedily, by one shared beginning, middle or ending at a time. The one that saves most for each label goes first, unless a beginning or an ending that more labels share goes ahead of it. Only then does its heading take whatever else its labels share, so a label may not get the heading that would save it most. A later label goes under the first heading that fits, in the order that they were chosen.
 
 ### Names
 - Wherever a label has a name's exact text, the name is one word, together with any word, number, bracketed phrase or other name that it overlaps. A name never splits one of those.

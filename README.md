@@ -79,7 +79,7 @@ The width is in terminal columns, so "東京" takes 4. Leave it out for no limit
 
 Captions depend on the whole list, so ask for them all again after `add`. With a saved rule, start from `titletrim.Trimmed { labels: [], rule }` and `add` each label.
 
-If your legend varies in two ways, such as by sex and by country, turn subgroups off with `titletrim.Options { subgroup_levels: 0 }`. With them on, "Life expectancy at birth, female (years) - Costa Rica" can get the caption "female" beside "female … Japan". With them off, it gets "female … Costa Rica".
+If your legend varies in two ways, such as by sex and by country, turn subgroups off with `titletrim.Options { subgroup_levels: 0 }`. With them on, "Life expectancy at birth, female (years) - Costa Rica" can get the caption "female" beside "female … Japan". With them off, it gets "female … Costa Rica". A caption can lose any of a subgroup's wording, even a negation: beside other filters, "Orders where status != paid" can get the caption "paid". So turn subgroups off for labels like those too.
 
 ## Names to keep whole
 The package can't know that "United States" is a name, so it would put "States" and "Kingdom" under "GDP - United …". If you have a list of your countries, teams or products, pass it as `names`.
@@ -121,7 +121,7 @@ A heading has a `start`, `middles` and an `end`, and `"{heading}"` shows it with
 
 Labels in *different* groups may have the same short text. If you'll show one flat list, as in a legend, use [captions](#captions-for-a-flat-list).
 
-Save a rule with `json.encode_deep(rule)`, and read it with `json.decode<titletrim.Rule>(text)`. Labels and headings can be saved as JSON too. Saving fails with `TooDeep` if subgroups nest more than about 250 deep, which takes a `subgroup_levels` as large.
+Save a rule with `json.encode_deep(rule)`, and read it with `json.decode<titletrim.Rule>(text)`. If you write one by hand, check its spelling, since unknown fields are ignored. Labels and headings can be saved as JSON too. Saving fails with `TooDeep` if subgroups nest more than about 250 deep, which takes a `subgroup_levels` as large.
 
 | Option | Default | Meaning |
 |-|-|-|
@@ -142,9 +142,13 @@ Some punctuation is unclear, and can be cut because it looks just like something
 - `km/h`, `EU:s` and `Lehrer:innen`, like `docs/api` and `host:a`
 - `R1 000` with an ordinary space, like `Q1 100`
 - `3.141_59` and `0xFF_00`, like `Q1_2`
+- `3.141 59` with an ordinary space, like `3.14 59`
+- `1.º`, `N,N-` and `P!nk`, like `1.a`, `x,y` and `Stop!Go`
 - the intervals `]0, 10]` and `[0, 10[`, whose brackets have no partner
 
 Wording has to match exactly, including its case and spacing, since the original couldn't be rebuilt otherwise.
+
+Labels are plain text. Color codes, direction marks and markup get no special care, so they can be cut or left without their partners, and a tab counts as no columns. Add them after trimming.
 
 ### Signs and decimal marks
 These can be unclear too, so each has one simple rule, which has a limit. A saved rule follows them as well, whenever it was made. To keep anything else whole, list it in `names`.

@@ -1,4 +1,5 @@
 # Reviews
+The bugs below have since been fixed, and the questions settled. README.md and NOTES.md say what holds today.
 
 ## 2027-01-09, at 08ad99b
 I called the package from a separate program. All options are the defaults unless a case says so.

@@ -397,6 +397,14 @@ test "a rule that was written by hand can't split a word or empty a label" {
   expect loaded.apply(label) == Label { headings: [], short: label }
 }
 
+test "a rule's unknown fields are ignored" {
+  loaded = json.decode<Rule>(
+    `{"cuts_at_hyphens":false,"name":["a b"],"branches":[{"heading":{"start":"a ","ends":" c"}}]}`
+  )
+
+  expect loaded.apply("a b c").short == "b c"
+}
+
 test "a rule cuts at hyphens only if it says so, whatever its headings are" {
   branches = `"branches":[{"heading":{"start":"Non-"}}]`
   keeps = json.decode<Rule>("\{\"cuts_at_hyphens\":false,{branches}}")
