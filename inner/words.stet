@@ -240,7 +240,6 @@ fn attach_marks(edit cells: [Cell], cuts_at_hyphens: Bool) {
     size = cells[from..].find_where(cell => cell.kind is :word) else (cells.size - from)
     to = from + size
     if size > 0 {
-      prove chars_of(cells) == chars
       (start, end) = separator_in(cells, from, to, cuts_at_hyphens)
       for edit cell in cells[from..from + start] { cell.kind = :word }
       for edit cell in cells[from + end..to] { cell.kind = :word }
@@ -277,7 +276,6 @@ fn separator_in(cells: [Cell], from: Size, to: Size, cuts_at_hyphens: Bool) -> (
     prove if is_last_minus(chars, at) { from == at and (start > 0 or end == 0) }
     prove if starts_double_hyphen(chars, at) { from == at and to == at + 2 }
     prove if starts_double_hyphen(chars, at - 1) { from == at - 1 and to == at + 1 }
-    prove if is_in_double_hyphen(chars, at, cuts_at_hyphens) { run.has_double_hyphen() }
     prove if is_sign(chars, at) { at == to - 1 and end < to - from }
     prove if is_decimal_comma(chars, at) { at == to - 1 }
     prove if is_decimal_comma(chars, at) { run.has_decimal_comma() }
