@@ -91,6 +91,18 @@ test "punctuation alone makes no heading" {
   expect trimmed(["- Why?", "- How?"]) == ["- Why?", "- How?"]
 }
 
+test "a shared word isn't lifted if the separators beside it differ" {
+  expect trimmed(["Revenue: North", "Revenue - South"]) == ["Revenue: North", "Revenue - South"]
+}
+
+test "Japanese with no spaces or punctuation isn't cut" {
+  expect trimmed(["東京都の人口", "東京都の面積"]) == ["東京都の人口", "東京都の面積"]
+}
+
+test "a symbol on its own can be a short label" {
+  expect trimmed(["Growth in %", "Growth in USD"]) == ["Growth in … ▸ %", "Growth in … ▸ USD"]
+}
+
 test "every label keeps a word" {
   expect trimmed(["Annual report", "Annual report draft"])
     == ["Annual … ▸ report", "Annual … ▸ report draft"]
@@ -260,6 +272,20 @@ test "a label joins the subgroup that saves most columns, and not bytes or chara
 
   expect trimmed(["東京都港区: a - Notes", "東京都港区: b", "c - Notes"], any_saving)
     == ["東京都港区: … ▸ a - Notes", "東京都港区: … ▸ b", "c - Notes"]
+}
+
+test "a subgroup is chosen by one stretch, even if two together would save more" {
+  labels: List<Text> = [
+    "Monthly report North Eastern Territories by product line",
+    "Monthly report South by product line",
+    "Budget North Eastern Territories summary",
+  ]
+
+  expect trimmed(labels) == [
+    "… North Eastern Territories … ▸ Monthly report … by product line",
+    "Monthly report South by product line",
+    "… North Eastern Territories … ▸ Budget … summary",
+  ]
 }
 
 test "a middle pays for its gap when it competes for a label" {

@@ -249,3 +249,30 @@ test "a caption is told apart from labels that look the same and are already who
 
   expect shown(list.flat()) == ["Plan - My ", " Plan - My", "Plan - My Docs", "Plan"]
 }
+
+test "a caption can lose a subgroup's negation, unless subgroups are off" {
+  labels = ["= paid", "= open", "!= paid", "!= open"].map(rest => "Orders where status {rest}")
+  expect shown(trim(labels).flat()) == ["status = paid", "status = open", "paid", "open"]
+  expect title_of(trim(labels).flat()) == "Orders where …"
+  expect shown(trim(labels, Options { subgroup_levels: 0 }).flat())
+    == ["status = paid", "status = open", "status != paid", "status != open"]
+}
+
+test "a legend that varies in two ways can lose one of them, unless subgroups are off" {
+  labels = ["female", "male"].flat_map(sex => {
+    ["Costa Rica", "Japan"].map(country => "Life expectancy at birth, {sex} (years) - {country}")
+  })
+
+  expect shown(trim(labels).flat()) == ["female", "female … Japan", "male", "male … Japan"]
+  expect shown(trim(labels, Options { subgroup_levels: 0 }).flat())
+    == ["female … Costa Rica", "female … Japan", "male … Costa Rica", "male … Japan"]
+}
+
+test "a doubled space between words tells two captions apart" {
+  expect shown(trim(["Rooms - Big pool", "Rooms - Big  pool", "Rooms - Bar"]).flat())
+    == ["Big pool", "Big  pool", "Bar"]
+}
+
+test "a tab counts as no columns" {
+  expect shown(trim(["a\tb\tc\td", "z"]).flat(4)) == ["a\tb\tc\td", "z"]
+}

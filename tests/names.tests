@@ -41,6 +41,11 @@ test "a name has to match exactly, and an empty one does nothing" {
     == ["Rents in new …", "  york", "  jersey"]
 }
 
+test "a space at a name's end has to match too" {
+  expect outline(["Rents in New York", "Rents in New Jersey"], ["New York "])
+    == ["Rents in New …", "  York", "  Jersey"]
+}
+
 test "a name isn't cut at its hyphen" {
   options = Options { cuts_at_hyphens: true, names: ["us-east"] }
   expect trim(["prod-us-east-web", "prod-us-west-web"], options).outline()
@@ -64,6 +69,13 @@ test "a clash brings back a whole name" {
 test "a caption drops a name whole" {
   expect captions(["Tea of Sri Lanka", "Other"], Options { names: ["Sri Lanka"] }, 12)
     == ["Tea of…", "Other"]
+}
+
+test "a caption can stop at a mark inside a word, unless the word is a name" {
+  labels: List<Text> = ["P!nk live in Berlin", "Other"]
+  expect captions(labels, Options {}, 5)[0] == "P!nk…"
+  expect captions(labels, Options {}, 4)[0] == "P…"
+  expect captions(labels, Options { names: ["P!nk"] }, 4)[0] == "P!nk… (too wide)"
 }
 
 test "a name's closing mark doesn't go in a heading" {

@@ -107,3 +107,22 @@ test "with cuts at hyphens, the second of two is still a minus" {
 test "a rule that was saved earlier no longer cuts between two hyphens" {
   expect short_under(`{"start":"Sales-","middles":[],"end":""}`, "Sales--2020") == "Sales--2020"
 }
+
+test "any short word between a sign and a number passes for a currency" {
+  expect outline(["Sales,-Q1", "Sales,-Q2"]) == ["Sales,…", "  -Q1", "  -Q2"]
+  expect outline(["head -n 5 log.txt", "head -n 10 log.txt"])
+    == ["head … log.txt", "  -n 5", "  -n 10"]
+}
+
+test "digits are grouped after a currency's letter only if it has a sign" {
+  expect outline(["Fee -R1 000", "Fee -R1 500"]) == ["Fee …", "  -R1 000", "  -R1 500"]
+  expect outline(["Fee R1 000", "Fee R1 500"]) == ["Fee R1 …", "  000", "  500"]
+}
+
+test "a comma after a closing angle bracket passes for a decimal comma" {
+  expect outline(["List<T>,2020", "List<T>,2021"]) == ["List<T>,2020", "List<T>,2021"]
+}
+
+test "the second of two hyphens before a currency sign passes for a minus" {
+  expect outline(["Sales--$5", "Sales--$7"]) == ["Sales-…", "  -$5", "  -$7"]
+}
