@@ -3,6 +3,7 @@
 pub module
 
 import unicode
+import ./inner/cells { cells_of }
 import ./inner/draft
 import ./inner/flat
 import ./inner/grouping
@@ -11,7 +12,7 @@ import ./inner/looks { look_of }
 import ./inner/names { Names, parts_a_name }
 import ./inner/rule
 import ./inner/wording { Wording }
-import ./inner/words { cells_of, splits_nothing }
+import ./inner/words { splits_nothing }
 
 pub type Options = grouping.Options
 pub type Heading = heading.Heading

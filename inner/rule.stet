@@ -4,10 +4,11 @@
 // hold for any headings at all, so the code that chooses them can't break one.
 
 import json { Json }
+import ./cells { cells_of }
 import ./heading { Heading }
 import ./names { Names, parts_a_name }
 import ./wording { Wording }
-import ./words { cells_of, is_more_than_separators, splits_nothing }
+import ./words { is_more_than_separators, splits_nothing }
 
 // A trimmed label. Its headings go from the outermost to the innermost. If it has none, `short` is
 // the whole label.

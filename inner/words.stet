@@ -2,10 +2,15 @@
 // and so does a bracketed phrase or one of the caller's names. Whatever lies between two words is a
 // separator.
 
-part word_proofs
+part words/proofs
 
 import unicode
 import ./brackets
+import ./cells { Cell, are_laid_out, are_unmarked, cells_of, digits_from, has_digit, has_letter }
+import ./characters {
+  is_comparison, is_currency_sign, is_dash, is_digit, is_hyphen, is_letter, is_numeral, is_quote,
+  kind_of,
+}
 import ./names { Names, parts_a_name }
 
 // Where a word is in its label, in bytes. `index` counts the words before it in the original label,
@@ -19,53 +24,12 @@ pub spec fn are_in_order(words: [Word], text_size: Int) -> Bool {
   }
 }
 
-// Only these marks and dashes can separate words. Any other symbol, such as $, %, + or an
-// apostrophe, belongs to the word that it touches.
-fn is_mark(char: Char) -> Bool {
-  char is '_' | '/' | '\\' | '|' | ':' | ';' | ',' | '.' | '!' | '?' | '=' | '·' | '•' | '…'
-    or char is '、' | '。' | '，' | '：' | '；' | '！' | '？' | '・' | '｜' | '\u{ff0f}' | '،' | '؛'
-      | '؟' | '।'
-    or is_dash(char)
-}
-
-// These go by the category, as the other tests here do. A proof can then see that no character is
-// of two sorts, which it can't from the separate tables of `unicode.is_letter` and `is_digit`.
-fn is_letter(char: Char) -> Bool {
-  unicode.category(char) is :uppercase_letter | :lowercase_letter | :titlecase_letter
-    | :modifier_letter | :other_letter
-}
-
-fn is_digit(char: Char) -> Bool { unicode.category(char) is :decimal_number }
-
-fn is_dash(char: Char) -> Bool { unicode.category(char) is :dash_punctuation }
-
-// Unicode files each script's hyphen among the dashes. Those listed here are the real dashes.
-fn is_hyphen(char: Char) -> Bool {
-  is_dash(char) and char is not '‒'..='―' | '⸺' | '⸻' | '〜' | '〰' | '︱' | '︲' | '﹘'
-}
-
 // Whether a dash could be a minus sign, which a long one can't.
 fn is_short_dash(char: Char) -> Bool { is_hyphen(char) or char == '–' }
 
 fn is_plus_or_minus(char: Char) -> Bool {
   char is '+' | '−' | '±' | '＋' | '﹢' or is_short_dash(char)
 }
-
-// The range holds Unicode's signs for equality and order, such as ≈, ≠ and ≤.
-fn is_comparison(char: Char) -> Bool {
-  char is '<'..='>' | '＜'..='＞' | '﹤'..='﹦' | '≁'..='⊁' | '⩽' | '⩾'
-}
-
-fn is_currency_sign(char: Char) -> Bool { unicode.category(char) is :currency_symbol }
-
-fn is_numeral(char: Char) -> Bool {
-  unicode.category(char) is :decimal_number | :letter_number | :other_number or char == '∞'
-}
-
-type Kind = word | space | mark
-
-// One character as a person sees it, such as a letter with its accents. `char` is its main part.
-pub type Cell { start: Size, char: Char, kind: Kind, begins_word: Bool = false }
 
 // Returns the words of a label, in order.
 pub fn find(text: Str, cuts_at_hyphens: Bool, names: Names = Names()) -> List<Word> {
@@ -142,35 +106,6 @@ fn continues_word(cells: [Cell], at: Size) -> Bool {
   cells.get(at - 1)?.kind == :word and cells[at].kind is :word and not cells[at].begins_word
 }
 
-// Returns the visible characters of a label.
-pub fn cells_of(text: Str) -> List<Cell> {
-  claim are_laid_out(result, text.size) and are_unmarked(result)
-
-  var cells = List<Cell>(), start = 0
-  for grapheme in unicode.graphemes(text) {
-    invariant start + _rest.rest.size == text.size and are_laid_out(cells, start)
-
-    // A sign such as the Arabic U+0600 is joined to the digit after it, which it mustn't hide.
-    first = grapheme.chars.first() else panic("a grapheme is never empty")
-    char = grapheme.chars.first_where(part => unicode.category(part) is not :format) else first
-
-    // An invisible character, such as a soft hyphen, goes with whatever is before it. That way it
-    // neither splits a word nor passes for one.
-    if not grapheme.chars.all(unicode.is_default_ignorable) {
-      cells.push(Cell { start, char, kind: kind_of(char) })
-    }
-
-    start += grapheme.size
-  }
-
-  cells
-}
-
-fn kind_of(char: Char) -> Kind {
-  if char.is_space() or unicode.category(char) is :control { return :space }
-  if is_mark(char) { :mark } else { :word }
-}
-
 // Makes each bracketed phrase a word, or part of the word that it touches.
 fn mark_phrases(edit cells: [Cell]) {
   proved require are_unmarked(cells)
@@ -221,6 +156,7 @@ fn ends_word(char: Char) -> Bool {
 // Gives the words the marks that belong to them, like the point in "3.14" or the sign in "-5".
 fn attach_marks(edit cells: [Cell], cuts_at_hyphens: Bool) {
   proved require every cell in cells { cell.kind is :word or cell.kind == kind_of(cell.char) }
+
   proved require start_with_no_separator(cells)
   spec chars = chars_of(old cells)
   claim only_gains_words(old cells, cells)
@@ -455,13 +391,6 @@ fn may_precede_sign(cells: [Cell]) -> Bool {
     and outside.char is not '.' | '!' | '?'
 }
 
-// Counts the digits in a row that start here.
-fn digits_from(cells: [Cell], from: Int) -> Int {
-  var size = 0
-  while has_digit(cells, from + size) { size += 1 }
-  size
-}
-
 fn Run.is_inside_word(self, cuts_at_hyphens: Bool) -> Bool {
   claim if result { not @before.is_empty() and not @after.is_empty() }
   claim if @has_double_hyphen() and not cuts_at_hyphens { result }
@@ -534,10 +463,6 @@ fn Run.is_before_closing_quote(self) -> Bool {
   if @before.is_empty() or @cells.any(cell => cell.kind is :space) { return false }
   size = @after.find_where(cell => not is_quote(cell.char)) else @after.size
   size > 0 and @after.get(size)?.kind != :word
-}
-
-fn is_quote(char: Char) -> Bool {
-  char is '"' | '\'' or unicode.category(char) is :initial_punctuation | :final_punctuation
 }
 
 // Counts the marks at the run's end that begin the next word, as in "x=-5" or "about .NET".
@@ -620,6 +545,7 @@ fn Run.sign_size(self) -> Int {
   has_point = @cells.last()?.char == '.' and @cells.get(@cells.size - 2)?.char != '.'
   var size = if has_point or @ends_with_decimal_comma() { 1 } else { 0 }
   if @cells.get(@cells.size - size - 1) is some(cell) and is_dash(cell.char) { size += 1 }
+
   size
 }
 
@@ -649,10 +575,4 @@ fn Run.has_minus_sign(self, at: Int) -> Bool {
   if not (@cells.get(at) is some(cell) and is_short_dash(cell.char)) { return false }
   if at == 0 { return may_precede_sign(@before) }
   is_comparison(@cells[at - 1].char) or @marks_of_previous_word(at) < at
-}
-
-fn has_digit(cells: [Cell], at: Int) -> Bool { cells.get(at) is some(cell) and is_digit(cell.char) }
-
-fn has_letter(cells: [Cell], at: Int) -> Bool {
-  cells.get(at) is some(cell) and is_letter(cell.char)
 }

@@ -116,12 +116,6 @@ pub spec fn is_more_than_separators(cells: [Cell], word: Word) -> Bool {
 
 spec fn chars_of(cells: [Cell]) -> [Char] { cells.map(cell => cell.char) }
 
-spec fn are_laid_out(cells: [Cell], text_size: Int) -> Bool {
-  (every cell in cells { cell.start < text_size }) and every a in 0..cells.size {
-    every b in a + 1..cells.size { cells[a].start < cells[b].start }
-  }
-}
-
 spec fn offset_of(cells: [Cell], text_size: Int, at: Int) -> Int {
   if 0 <= at < cells.size { cells[at].start } else { text_size }
 }
@@ -194,10 +188,6 @@ spec fn is_run(cells: [Cell], from: Int, to: Int) -> Bool {
     })
     and (from == 0 or cells[from - 1].kind is :word)
     and (to == cells.size or kind_of(cells[to].char) is :word)
-}
-
-spec fn are_unmarked(cells: [Cell]) -> Bool {
-  every cell in cells { cell.kind == kind_of(cell.char) and not cell.begins_word }
 }
 
 // Whether these are the same characters, of which more may now be in words.
