@@ -1,0 +1,149 @@
+// Decides how much of each run of spaces and marks separates two words, and gives the words the
+// rest.
+
+part of words
+
+// Gives the words the marks that belong to them, like the point in "3.14" or the sign in "-5".
+fn attach_marks(edit cells: [Cell], cuts_at_hyphens: Bool) {
+  proved require every cell in cells { cell.kind is :word or cell.kind == kind_of(cell.char) }
+
+  proved require start_with_no_separator(cells)
+  spec chars = chars_of(old cells)
+  claim only_gains_words(old cells, cells)
+  claim every at, cell in cells { cell.begins_word == (old cells)[at].begins_word }
+  claim every at in 0..cells.size { leads_to_old_word(old cells, cells, at) }
+  claim every at, cell in cells {
+    if is_attached(chars, at, cuts_at_hyphens) { cell.kind is :word }
+  }
+
+  var from = 0
+  while from < cells.size {
+    invariant from == 0 or from > cells.size or (old cells)[from - 1].kind is :word
+    invariant every at, cell in cells {
+      if at >= from { cell.kind == (old cells)[at].kind }
+    }
+
+    size = cells[from..].find_where(cell => cell.kind is :word) else (cells.size - from)
+    to = from + size
+    if size > 0 {
+      (start, end) = separator_in(cells, from, to, cuts_at_hyphens)
+      for edit cell in cells[from..from + start] { cell.kind = :word }
+      for edit cell in cells[from + end..to] { cell.kind = :word }
+    }
+
+    from = to + 1
+  }
+}
+
+// Returns the separator in the run of spaces and marks at `from..to`, counting from the run's
+// start.
+fn separator_in(cells: [Cell], from: Size, to: Size, cuts_at_hyphens: Bool) -> (Int, Int) {
+  proved require is_run(cells, from, to)
+  spec chars = chars_of(cells)
+  claim (from > 0 or result.0 == 0) and (to < cells.size or result.1 == to - from)
+  claim every at in from..to {
+    if is_attached(chars, at, cuts_at_hyphens) { at < from + result.0 or at >= from + result.1 }
+  }
+
+  run = Run { before: cells[..from], cells: cells[from..to], after: cells[to..] }
+  (start, end) = run.separator(cuts_at_hyphens)
+
+  // A sign or an inner mark is the last in its run, and goes with the word after it. A minus that
+  // ends a word is the first.
+  prove every at in from..to {
+    if is_attached(chars, at, cuts_at_hyphens) { at < from + start or at >= from + end }
+  } by {
+    if at + 1 < chars.size { proof word_part_is_word(chars[at + 1]) }
+    if at > 0 { proof word_part_is_word(chars[at - 1]) }
+    if at > 1 { proof word_part_is_word(chars[at - 2]) }
+    if at + 2 < chars.size { proof word_part_is_word(chars[at + 2]) }
+    proof attached_is_mark(chars, at, cuts_at_hyphens)
+    prove if is_inner_mark(chars, at, cuts_at_hyphens) { from == at and end == 0 }
+    prove if is_last_minus(chars, at) { from == at and (start > 0 or end == 0) }
+    prove if starts_double_hyphen(chars, at) { from == at and to == at + 2 }
+    prove if starts_double_hyphen(chars, at - 1) { from == at - 1 and to == at + 1 }
+    prove if is_sign(chars, at) { at == to - 1 and end < to - from }
+    prove if is_decimal_comma(chars, at) { at == to - 1 }
+    prove if is_decimal_comma(chars, at) { run.has_decimal_comma() }
+  }
+
+  (start, end)
+}
+
+// An unbroken run of spaces and marks, with the rest of its label on either side.
+type Run { before: [Cell], cells: [Cell], after: [Cell] }
+
+// Returns where the part of the run that really separates words starts and ends.
+fn Run.separator(self, cuts_at_hyphens: Bool) -> (Int, Int) {
+  // Marks are only given to a word that's there.
+  claim if @before.is_empty() { result.0 == 0 }
+  claim if @after.is_empty() { result.1 == @cells.size }
+
+  // A mark that joins its neighbors separates nothing, and a sign goes with its number.
+  claim if @is_joining(cuts_at_hyphens) or (@has_double_hyphen() and not cuts_at_hyphens) {
+    result.1 == 0
+  }
+
+  claim if @has_sign() or @has_decimal_comma() { result.1 < @cells.size }
+
+  // A minus that ends a word goes with it.
+  claim if @has_last_minus() { result.0 > 0 or result.1 == 0 }
+
+  if @is_inside_number() or @is_inside_word(cuts_at_hyphens) or @is_before_closing_quote() {
+    return (0, 0)
+  }
+
+  end = @cells.size - @marks_of_next_word()
+  (@marks_of_previous_word(end), end)
+}
+
+// Counts the marks at the run's end that begin the next word, as in "x=-5" or "about .NET".
+fn Run.marks_of_next_word(self) -> Int {
+  claim if @has_last_minus() and @cells.size > 1 {
+    result < @cells.size - 1 or (@cells.size == 2 and @sign_size() > 0)
+  }
+
+  if @after.is_empty() { return 0 }
+  if @cells.find_last_where(cell => cell.kind is :space) is some(at) { return @cells.size - at - 1 }
+  if @before.is_empty() { @cells.size } else { min(@sign_size(), @cells.size - 1) }
+}
+
+// Counts the marks at the run's start that end the previous word, out of those before `end`. This
+// is what gives "Wham! - YouTube" the same separator as "Queen - YouTube".
+fn Run.marks_of_previous_word(self, end: Int) -> Int {
+  claim if @before.is_empty() { result == 0 }
+  claim if @has_last_minus() and (end > 1 or (end == 1 and @after.is_empty())) { result > 0 }
+
+  if @before.is_empty() { return 0 }
+  from = @end_of_last_minus(end)
+  rest = @cells[from..end]
+  space = rest.find_where(cell => cell.kind is :space)
+  marks = rest[..space else rest.size]
+  if marks.is_empty() { return from }
+  if from == 0 and @starts_with_or_equal() { return 1 }
+
+  // A label's closing question mark can go in a heading, but a period may be an abbreviation's.
+  takes_all = if space is none {
+    @after.is_empty() and marks.all(cell => cell.char is '.' | '…')
+  } else {
+    marks.all(cell => cell.char is '.' | '…' | '!' | '?')
+      or rest[marks.size..].any(cell => cell.kind is :mark)
+  }
+
+  from + if takes_all { marks.size } else if @is_own_mark(from) { 1 } else { 0 }
+}
+
+// As in "<=" and ">=".
+fn Run.starts_with_or_equal(self) -> Bool {
+  @before.last()?.char is some('<' | '>') and @cells.first()?.char == '='
+}
+
+// Whether a mark that touches a word's end stays with it, because another follows. That's so for an
+// abbreviation's period, as in "U.S.A., 2020", and for a name's mark, as in "Wham!: live".
+fn Run.is_own_mark(self, at: Size) -> Bool {
+  @cells[at..] is [first, next, ..] and match first.char {
+    '.' => next.char != '.'
+    '!' | '?' => next.char is ',' | ':' | ';' or is_dash(next.char)
+    else => false
+  }
+}
