@@ -9,7 +9,7 @@ fn Run.ends_with_sign_of_currency(self) -> Bool {
 }
 
 // As in "-CHF 50". The number's first digit is at most 4 characters on, as in "+$.5".
-fn Run.is_inside_signed_amount(self) -> Bool {
+fn Run.is_between_currency_and_number(self) -> Bool {
   not @after.is_empty()
     and ends_with_signed_currency(@before)
     and leads_to_number(@cells + @after.first_items(4))

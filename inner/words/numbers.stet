@@ -8,35 +8,46 @@ fn Run.is_inside_number(self) -> Bool {
   // As in "'-,5", where the minus and the comma could each go with a different word.
   claim if @has_last_minus() and @cells.size == 2 { result or @sign_size() == 0 }
 
-  left = @before.last() else return false
+  @only_starts_number()
+    or @is_between_currency_and_number()
+    or @is_between_digits()
+    or @is_between_digit_groups()
+    or @is_before_fraction()
+    or @is_point_before_exponent()
+    or @is_sign_of_exponent()
+}
 
-  // As in "p<-.05". After a letter, as in "Fig.5", one mark is needed as the separator.
-  if @sign_size() == @cells.size and not is_letter(left.char) { return true }
-  if @is_inside_signed_amount() { return true }
+// Whether the run is nothing but the sign and the decimal mark of the number after it, as in
+// "p<-.05". That's also what keeps "3.14" and "2027-01-08" whole. After a letter, as in "Fig.5",
+// one mark is needed as the separator.
+fn Run.only_starts_number(self) -> Bool {
+  not @before.is_empty() and @sign_size() == @cells.size and not @follows_letter()
+}
 
-  [only] = @cells else return false
-  if is_dash(only.char) and left.char is 'e' | 'E' {
-    // The digits before an exponent may end with their point, as in "1.e-5".
-    mantissa_end = @before.size - if @before.get(@before.size - 2)?.char == '.' { 3 } else { 2 }
-    return has_digit(@before, mantissa_end) and has_digit(@after, 0)
-  }
-
-  if not is_digit(left.char) { return false }
-  if has_digit(@after, 0) and is_digit_separator(only.char) { return true }
-  if only.char == '.' { return starts_with_exponent(@after) }
-  if only.char == '_' {
-    return ends_with_group(@before) and starts_with_thousands(@after)
-  }
-
-  unicode.category(only.char) is :space_separator
-    and ends_with_group(@before)
-    and (starts_with_thousands(@after) or starts_with_fraction(@after))
+// As in "1,000", "12:30" and "1/2".
+fn Run.is_between_digits(self) -> Bool {
+  @cells is [only] and is_digit_separator(only.char) and @follows_digit() and has_digit(@after, 0)
 }
 
 // The spaces here are the no-break and thin ones, which are made for grouping digits.
 fn is_digit_separator(char: Char) -> Bool {
   char is ',' | ':' | '/' | '，' | '：' | '\u{ff0f}' | '·' | '・' | '،'
     or char is '\u{a0}' | '\u{2007}' | '\u{2009}' | '\u{202f}'
+}
+
+// As in "12 500" and "1_000".
+fn Run.is_between_digit_groups(self) -> Bool {
+  digits_from(@after, 0) == 3 and (@is_only('_') or @is_one_space()) and ends_with_group(@before)
+}
+
+// As in "1 1/2" and "1 ½".
+fn Run.is_before_fraction(self) -> Bool {
+  ends_with_group(@before) and @is_one_space() and starts_with_fraction(@after)
+}
+
+// A tab or a line break doesn't count.
+fn Run.is_one_space(self) -> Bool {
+  @cells is [only] and unicode.category(only.char) is :space_separator
 }
 
 // Whether the last number is 1 to 3 digits, as before the space in "12 500", "1 1/2" and "-R1 000",
@@ -48,8 +59,6 @@ fn ends_with_group(cells: [Cell]) -> Bool {
   1 <= size <= 3 and (not has_letter(cells, start - 1) or ends_with_signed_currency(cells[..start]))
 }
 
-fn starts_with_thousands(cells: [Cell]) -> Bool { digits_from(cells, 0) == 3 }
-
 // As in "½" and "11/16", but not the date "12/03/2020".
 fn starts_with_fraction(cells: [Cell]) -> Bool {
   if cells.first() is some(first) and first.char is '¼'..='¾' | '⅐'..='⅞' { return true }
@@ -58,8 +67,23 @@ fn starts_with_fraction(cells: [Cell]) -> Bool {
   0 < slash < end - 1 and cells[slash].char is '/' | '\u{2044}' and cells.get(end)?.char != '/'
 }
 
+// As in "5.e3" and "1.e-5".
+fn Run.is_point_before_exponent(self) -> Bool {
+  @is_only('.') and @follows_digit() and starts_with_exponent(@after)
+}
+
 fn starts_with_exponent(cells: [Cell]) -> Bool {
   [letter, next, ..] = cells else return false
   is_signed = next.char is '+' | '−' or is_dash(next.char)
   letter.char is 'e' | 'E' and has_digit(cells, if is_signed { 2 } else { 1 })
+}
+
+// As in "1e-5". The digits before the "e" may end with their point, as in "1.e-5".
+fn Run.is_sign_of_exponent(self) -> Bool {
+  if @before.last()?.char is not some('e' | 'E') { return false }
+  mantissa_end = @before.size - if @before.get(@before.size - 2)?.char == '.' { 3 } else { 2 }
+  @cells is [only]
+    and is_dash(only.char)
+    and has_digit(@before, mantissa_end)
+    and has_digit(@after, 0)
 }

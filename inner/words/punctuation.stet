@@ -9,33 +9,52 @@ fn Run.is_inside_word(self, cuts_at_hyphens: Bool) -> Bool {
   claim if @is_joining(cuts_at_hyphens) { result or @is_joining(cuts_at_hyphens: true) }
 
   if @before.is_empty() or @after.is_empty() { return false }
-  follows_letter = has_letter(@before, @before.size - 1)
+  (not cuts_at_hyphens and @is_hyphenation())
+    or @is_middle_dot()
+    or @is_abbreviation_period()
+    or @is_before_closing_quote()
+}
 
-  // In "Sales--2020" and "U.S.--2020", a cut would either make up a minus or lose one.
-  if @cells is [.., first, second] and is_hyphen(first.char) and is_hyphen(second.char) {
-    at = @cells.size - 2
-    return not cuts_at_hyphens and has_digit(@after, 0) and @marks_of_previous_word(at) == at
-  }
+// These are the rules that `cuts_at_hyphens` turns off.
+fn Run.is_hyphenation(self) -> Bool {
+  @is_single_hyphen() or @is_hyphen_after_abbreviation() or @is_two_hyphens_before_digit()
+}
 
-  // As in "U.S.-based" and "Yahoo!-owned".
-  if @cells is [first, second] and first.char is '.' | '!' {
-    return follows_letter and is_hyphen(second.char) and not cuts_at_hyphens
-  }
+// As in "e-mail".
+fn Run.is_single_hyphen(self) -> Bool { @cells is [only] and is_hyphen(only.char) }
 
-  [only] = @cells else return false
-  match only.char {
-    '·' => follows_letter and has_letter(@after, 0)  // As in the Catalan "col·lecció".
-    '.' => follows_letter and @is_abbreviation_period()
-    else => is_hyphen(only.char) and not cuts_at_hyphens
-  }
+// As in "U.S.-based". The mark in a name such as "Yahoo!-owned" counts too.
+fn Run.is_hyphen_after_abbreviation(self) -> Bool {
+  @cells is [first, second]
+    and first.char is '.' | '!'
+    and is_hyphen(second.char)
+    and @follows_letter()
+}
+
+// In "Sales--2020" and "U.S.--2020", a cut would either make up a minus or lose one. Any marks
+// ahead of the hyphens have to be the previous word's own.
+fn Run.is_two_hyphens_before_digit(self) -> Bool {
+  at = @cells.size - 2
+  @cells is [.., first, second]
+    and is_hyphen(first.char)
+    and is_hyphen(second.char)
+    and has_digit(@after, 0)
+    and @marks_of_previous_word(at) == at
+}
+
+// As in the Catalan "col·lecció".
+fn Run.is_middle_dot(self) -> Bool {
+  @is_only('·') and @follows_letter() and has_letter(@after, 0)
 }
 
 // No abbreviation with periods in it is much longer than "Dr.rer.nat.". A longer one is taken for a
 // dotted name, such as the column "How.was.the.food.".
 const longest_abbreviation = 12
 
-// Whether a period that follows a letter belongs to an abbreviation, unlike the one in "cpu.user".
+// Whether the run is a period that belongs to an abbreviation, unlike the one in "cpu.user".
 fn Run.is_abbreviation_period(self) -> Bool {
+  if not (@is_only('.') and @follows_letter()) { return false }
+
   // As in "U.S.A.[1]" and "Inc.'s", but not "Fig.5".
   if not has_letter(@after, 0) { return not has_digit(@after, 0) }
 
@@ -72,7 +91,7 @@ fn are_initials(cells: [Cell]) -> Bool {
 
 // As in "“Why?”", where the quotation mark would otherwise pass for a word of its own.
 fn Run.is_before_closing_quote(self) -> Bool {
-  if @before.is_empty() or @cells.any(cell => cell.kind is :space) { return false }
+  if @cells.any(cell => cell.kind is :space) { return false }
   size = @after.find_where(cell => not is_quote(cell.char)) else @after.size
   size > 0 and @after.get(size)?.kind != :word
 }

@@ -73,6 +73,10 @@ fn separator_in(cells: [Cell], from: Size, to: Size, cuts_at_hyphens: Bool) -> (
 // An unbroken run of spaces and marks, with the rest of its label on either side.
 type Run { before: [Cell], cells: [Cell], after: [Cell] }
 
+fn Run.is_only(self, char: Char) -> Bool { @cells is [only] and only.char == char }
+fn Run.follows_letter(self) -> Bool { has_letter(@before, @before.size - 1) }
+fn Run.follows_digit(self) -> Bool { has_digit(@before, @before.size - 1) }
+
 // Returns where the part of the run that really separates words starts and ends.
 fn Run.separator(self, cuts_at_hyphens: Bool) -> (Int, Int) {
   // Marks are only given to a word that's there.
@@ -89,10 +93,7 @@ fn Run.separator(self, cuts_at_hyphens: Bool) -> (Int, Int) {
   // A minus that ends a word goes with it.
   claim if @has_last_minus() { result.0 > 0 or result.1 == 0 }
 
-  if @is_inside_number() or @is_inside_word(cuts_at_hyphens) or @is_before_closing_quote() {
-    return (0, 0)
-  }
-
+  if @is_inside_number() or @is_inside_word(cuts_at_hyphens) { return (0, 0) }
   end = @cells.size - @marks_of_next_word()
   (@marks_of_previous_word(end), end)
 }
