@@ -25,7 +25,7 @@
 ### Numbers and signs
 - A comma, a colon, a slash or a dash between two digits is inside the number. That includes the fullwidth ones, and the Arabic comma. So is a middle dot, or a no-break or thin space.
 - Up to three digits before a fraction are part of it, as in "1 1/2".
-- A minus sign is "−", an en dash or any hyphen, but not a longer dash. "±" counts as a plus or minus sign too. A dash just after "=" or ":" is a sign whatever follows it, as in "x=-inf".
+- A minus sign is "−", an en dash or any hyphen. A longer dash only counts as one just before a number, or just after "=" or ":", where any dash is a sign whatever follows it, as in "x=-inf". "±" counts as a plus or minus sign too, except in an exponent.
 - A minus that ends a word may be any script's hyphen, and may follow the word's own mark, as in "100.-". Marks after it are treated as after any word, so "AA-." keeps its period.
 - A sign before a currency begins a word if it starts the label, or follows a space, a separator, a comparison sign or an opening quotation mark. So "Balance,-CHF 50" keeps its sign, and "Sales,-Q1" gives "-Q1". A minus just after another dash doesn't begin a word, as in "Sales--Q1".
 - A currency's letters may be of any case or script, and its sign may come before or after them. The space after it may be a tab or a line break. The number is read as if it stood alone, so "-R1 000" and "-USD $50" stay whole.

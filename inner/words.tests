@@ -147,6 +147,20 @@ test "a dash or a plus that doesn't begin a word is no sign of the currency afte
   expect words_of("Sales--Q1") == ["Sales", "Q1"]
 }
 
+test "a currency sign takes a dash that a currency's letters alone wouldn't" {
+  expect words_of("x,-US$ x,-CHF") == ["x", "-US$", "x", "CHF"]
+  expect words_of("a--US$5 a--CAD$5 a--us$5") == ["a", "-US$5", "a", "CAD$5", "a", "us$5"]
+}
+
+test "a long dash is a sign of a number or a value, but not before a currency or a comma" {
+  expect words_of("x,—5 x=—inf 1e—5 1.e—5") == ["x", "—5", "x", "—inf", "1e—5", "1.e—5"]
+  expect words_of("x,—EU 27 r=—,45") == ["x", "EU", "27", "r", "45"]
+}
+
+test "a plus-minus is no sign of an exponent" {
+  expect words_of("1.e+5 1.e±5") == ["1.e+5", "1", "e±5"]
+}
+
 test "a comparison doesn't lose its number's sign or point" {
   expect words_of("p<.05 r<-.3", each(false, true)) == ["p<.05", "r<-.3"]
   expect words_of("x=-inf y=-π", each(false, true)) == ["x", "-inf", "y", "-π"]

@@ -2,13 +2,43 @@
 
 part of words
 
-// As in "x,-CHF 50", but not "Sales--Q1".
-fn Run.ends_with_sign_of_currency(self) -> Bool {
-  if @cells is [.., first, _] and is_dash(first.char) { return false }
-  @has_minus_sign(@cells.size - 1) and starts_with_currency_and_number(@after)
+// A currency is recognized in two ways, since most short words could be one.
+// - A sure currency has a currency sign, with at most two capitals before it. It counts as the
+//   start of a number, so it takes any dash before it, whatever follows, as in "Sales--$5" and
+//   "x,-US$".
+// - A possible currency needs more evidence, which is a sign that begins a word and a number after
+//   it. So "x,-CHF 50" keeps its minus, while "x,-CHF" and "Sales--CAD$5" don't.
+
+// As in "$" and "US$".
+fn starts_with_sure_currency(cells: [Cell]) -> Bool {
+  cells.first_items(3).first_where(cell => not unicode.is_upper(cell.char)) is some(symbol)
+    and is_currency_sign(symbol.char)
 }
 
-// As in "-CHF 50". The number's first digit is at most 4 characters on, as in "+$.5".
+// Three letters and a currency sign.
+const longest_currency = 4
+
+// As in "CHF", "zł", "€", "R$" and "$US".
+fn is_possible_currency(cells: [Cell]) -> Bool {
+  letters = match cells {
+    [] => return false
+    [first, ..] if is_currency_sign(first.char) => cells[1..]
+    [.., last] if is_currency_sign(last.char) => cells[..cells.size - 1]
+    else => cells
+  }
+
+  letters.size < longest_currency and letters.all(cell => is_letter(cell.char))
+}
+
+// The amount "-CHF 50" has two runs. This finds the minus in the first, as in "x,-CHF 50" but not
+// "Sales--Q1".
+fn Run.is_sign_before_currency(self, at: Int) -> Bool {
+  if @cells.get(at - 1) is some(cell) and is_dash(cell.char) { return false }
+  @minus_begins_word(at) and starts_with_currency_and_number(@after)
+}
+
+// This finds the second run, which is the space in "-CHF 50". The number's first digit is at most 4
+// characters on, as in "+$.5".
 fn Run.is_between_currency_and_number(self) -> Bool {
   not @after.is_empty()
     and ends_with_signed_currency(@before)
@@ -17,7 +47,9 @@ fn Run.is_between_currency_and_number(self) -> Bool {
 
 fn ends_with_signed_currency(cells: [Cell]) -> Bool {
   for size in 1..=min(longest_currency, cells.size) {
-    if ends_with_sign(cells[..cells.size - size]) { return is_currency(cells.last_items(size)) }
+    if ends_with_leading_sign(cells[..cells.size - size]) {
+      return is_possible_currency(cells.last_items(size))
+    }
   }
 
   false
@@ -25,7 +57,7 @@ fn ends_with_signed_currency(cells: [Cell]) -> Bool {
 
 fn starts_with_currency_and_number(cells: [Cell]) -> Bool {
   for size in 1..=min(longest_currency, cells.size) {
-    if is_currency(cells[..size]) and leads_to_number(cells[size..]) { return true }
+    if is_possible_currency(cells[..size]) and leads_to_number(cells[size..]) { return true }
   }
 
   false
@@ -46,27 +78,4 @@ fn leads_to_number(cells: [Cell]) -> Bool {
 
 fn without_first(cells: [Cell], is_wanted: fn(Char) -> Bool) -> [Cell] {
   if cells.first() is some(first) and is_wanted(first.char) { cells[1..] } else { cells }
-}
-
-// Three letters and a currency sign.
-const longest_currency = 4
-
-// As in "CHF", "€", "R$" and "$US".
-fn is_currency(cells: [Cell]) -> Bool {
-  letters = match cells {
-    [] => return false
-    [first, ..] if is_currency_sign(first.char) => cells[1..]
-    [.., last] if is_currency_sign(last.char) => cells[..cells.size - 1]
-    else => cells
-  }
-
-  letters.size < longest_currency and letters.all(cell => is_letter(cell.char))
-}
-
-// Whether a sign could go before these, as in "-5", "-½", "-∞", "-$5" and "-US$5".
-fn starts_with_amount(cells: [Cell]) -> Bool {
-  first = cells.first() else return false
-  if is_numeral(first.char) { return true }
-  cells.first_items(3).first_where(cell => not unicode.is_upper(cell.char)) is some(symbol)
-    and is_currency_sign(symbol.char)
 }

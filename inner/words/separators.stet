@@ -101,12 +101,12 @@ fn Run.separator(self, cuts_at_hyphens: Bool) -> (Int, Int) {
 // Counts the marks at the run's end that begin the next word, as in "x=-5" or "about .NET".
 fn Run.marks_of_next_word(self) -> Int {
   claim if @has_last_minus() and @cells.size > 1 {
-    result < @cells.size - 1 or (@cells.size == 2 and @sign_size() > 0)
+    result < @cells.size - 1 or (@cells.size == 2 and @leading_marks() > 0)
   }
 
   if @after.is_empty() { return 0 }
   if @cells.find_last_where(cell => cell.kind is :space) is some(at) { return @cells.size - at - 1 }
-  if @before.is_empty() { @cells.size } else { min(@sign_size(), @cells.size - 1) }
+  if @before.is_empty() { @cells.size } else { min(@leading_marks(), @cells.size - 1) }
 }
 
 // Counts the marks at the run's start that end the previous word, out of those before `end`. This

@@ -1,43 +1,34 @@
-// Decides which dashes are signs, and which periods and commas start a number.
+// Decides what's a sign, and which word it belongs to.
+//
+// A dash may be a minus or punctuation, so the rules ask more of it where there's more doubt.
+// - Any dash is taken for a minus just before a number or an exponent's digits, and just after "="
+//   or ":". That also keeps a range such as "10—20" whole.
+// - Only a short one is at the end of a word, or before a currency or a decimal comma. A long one
+//   is nearly always a separator there, as in "Rome— Oslo" and "Sales,—EU 27".
+//
+// "+", "−" and "±" aren't marks, so they're part of a word already, and are never in a run.
 
 part of words
 
-// Whether a dash could be a minus sign, which a long one can't.
 fn is_short_dash(char: Char) -> Bool { is_hyphen(char) or char == '–' }
 
 fn is_plus_or_minus(char: Char) -> Bool {
   char is '+' | '−' | '±' | '＋' | '﹢' or is_short_dash(char)
 }
 
-// Counts the marks at the run's end that could be the minus sign and decimal mark of a number.
-fn Run.sign_size(self) -> Int {
-  if not starts_with_amount(@after) {
-    // Just after "=" or ":", a dash is a sign whatever follows it, as in "x=-inf".
-    is_sign = @cells is [.., first, last] and first.char is '=' | ':' and is_dash(last.char)
-    return if is_sign or @ends_with_sign_of_currency() { 1 } else { 0 }
-  }
+// Unlike before a currency, "±" and the wide and small pluses don't count here.
+fn is_exponent_sign(char: Char) -> Bool { char is '+' | '−' or is_dash(char) }
 
-  has_point = @cells.last()?.char == '.' and @cells.get(@cells.size - 2)?.char != '.'
-  var size = if has_point or @ends_with_decimal_comma() { 1 } else { 0 }
-  if @cells.get(@cells.size - size - 1) is some(cell) and is_dash(cell.char) { size += 1 }
-
-  size
+// Whether the mark at `at` is the minus of the word after the run. Nothing but a decimal mark may
+// come between them.
+fn Run.is_minus_of_next_word(self, at: Int) -> Bool {
+  @cells.get(at) is some(cell)
+    and is_dash(cell.char)
+    and (starts_with_amount(@after) or @starts_value(at) or @is_sign_before_currency(at))
 }
 
-// As in "p<,05" and "r=-,45", but not "5%,2020" or "A-,2020".
-fn Run.ends_with_decimal_comma(self) -> Bool {
-  claim if @has_decimal_comma() { result }
-  claim if result and @follows_word() and @before.last() is some(left) and is_letter(left.char) {
-    @cells.size > 2 or (@cells.size == 2 and not is_dash(@cells[0].char))
-  }
-
-  if @cells.last()?.char != ',' or not has_digit(@after, 0) { return false }
-  if @cells is [.., mark, _] {
-    return is_comparison(mark.char) or @has_minus_sign(@cells.size - 2)
-  }
-
-  @before.last() is some(left) and (is_comparison(left.char) or ends_with_sign(@before))
-}
+// Just after "=" or ":", a dash is a sign whatever follows it, as in "x=-inf".
+fn Run.starts_value(self, at: Int) -> Bool { @cells.get(at - 1)?.char is some('=' | ':') }
 
 // Counts the marks up to and including the minus that ends the previous word, as in "AA-" and
 // "100.-", or returns 0 if there's none. The next word, if there is one, starts at `end`.
@@ -57,24 +48,28 @@ fn Run.end_of_last_minus(self, end: Int) -> Size {
   size
 }
 
-// Whether there's a minus here that's no part of the word before it.
-fn Run.has_minus_sign(self, at: Int) -> Bool {
+// A currency or a decimal comma only goes with a sign that begins a word, and the rest of this file
+// tells whether one does. Runs are settled from left to right, so the sign is either a minus in the
+// run at hand, or is already part of a word before it.
+
+// Whether there's a minus at `at` that's no part of the word before the run.
+fn Run.minus_begins_word(self, at: Int) -> Bool {
   if not (@cells.get(at) is some(cell) and is_short_dash(cell.char)) { return false }
-  if at == 0 { return may_precede_sign(@before) }
+  if at == 0 { return sign_would_begin_word(@before) }
   is_comparison(@cells[at - 1].char) or @marks_of_previous_word(at) < at
 }
 
-// Whether the last of these is a plus or a minus sign that begins a word.
-fn ends_with_sign(cells: [Cell]) -> Bool {
+// Whether the last of some cells that are settled is a plus or a minus that begins a word.
+fn ends_with_leading_sign(cells: [Cell]) -> Bool {
   cells.last() is some(last)
     and last.kind is :word
     and is_plus_or_minus(last.char)
-    and may_precede_sign(cells[..cells.size - 1])
+    and sign_would_begin_word(cells[..cells.size - 1])
 }
 
 // Whether a plus or a minus just after these would begin a word, and not continue one. A
 // comparison, an opening quotation mark or the colon in "x :-5" doesn't count as a word's start.
-fn may_precede_sign(cells: [Cell]) -> Bool {
+fn sign_would_begin_word(cells: [Cell]) -> Bool {
   last = cells.last() else return true
   if last.kind is not :word or is_comparison(last.char) { return true }
   outside = cells.get(cells.size - if is_quote(last.char) { 2 } else { 1 }) else return true
