@@ -1,6 +1,14 @@
 // Finds a label's words, which are the parts that no cut may split. A number counts as a word,
 // and so does a bracketed phrase or one of the caller's names. Whatever lies between two words is a
 // separator.
+//
+// Each part has one kind of the rules that README.md gives under "Where it cuts":
+// - phrases: bracketed phrases
+// - separators: the marks that stay with a word's start or end. It applies the four parts below.
+// - punctuation: hyphens, two hyphens before a digit, abbreviations and quotation marks
+// - numbers: a decimal point or comma, grouped digits, fractions and exponents
+// - signs: a minus that starts a word, and a minus that ends one
+// - currencies: a sign before a currency
 
 part words/phrases, words/separators, words/punctuation, words/numbers, words/signs
 part words/currencies, words/proofs

@@ -131,6 +131,22 @@ spec fn is_attached(chars: [Char], at: Int, cuts_at_hyphens: Bool) -> Bool {
     or is_decimal_comma(chars, at)
 }
 
+// Whether the mark at this place in a run is part of its separator.
+spec fn separates(separator: Separator?, at: Int) -> Bool {
+  separator is some(found) and found.start <= at < found.end
+}
+
+// Whether a run's separator leaves marks only on a side that has a word.
+spec fn only_gives_to_words(
+  separator: Separator?,
+  run_size: Int,
+  has_previous: Bool,
+  has_next: Bool,
+) -> Bool {
+  found = separator else return has_previous or has_next or run_size == 0
+  (has_previous or found.start == 0) and (has_next or found.end == run_size)
+}
+
 // The character that's this many places before the run's last.
 spec fn Run.char_before_last(self, places: Int) -> Char? {
   at = @cells.size - 1 - places

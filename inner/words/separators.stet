@@ -26,48 +26,54 @@ fn attach_marks(edit cells: [Cell], cuts_at_hyphens: Bool) {
     size = cells[from..].find_where(cell => cell.kind is :word) else (cells.size - from)
     to = from + size
     if size > 0 {
-      (start, end) = separator_in(cells, from, to, cuts_at_hyphens)
-      for edit cell in cells[from..from + start] { cell.kind = :word }
-      for edit cell in cells[from + end..to] { cell.kind = :word }
+      if separator_in(cells, from, to, cuts_at_hyphens) is some(separator) {
+        for edit cell in cells[from..from + separator.start] { cell.kind = :word }
+        for edit cell in cells[from + separator.end..to] { cell.kind = :word }
+      } else {
+        for edit cell in cells[from..to] { cell.kind = :word }
+      }
     }
 
     from = to + 1
   }
 }
 
-// Returns the separator in the run of spaces and marks at `from..to`, counting from the run's
-// start.
-fn separator_in(cells: [Cell], from: Size, to: Size, cuts_at_hyphens: Bool) -> (Int, Int) {
+// The part of a run that really separates words, counting from the run's start. The marks before it
+// go with the previous word, and those after it go with the next.
+type Separator { start: Int, end: Int }
+
+// Returns the separator in the run of spaces and marks at `from..to`, if it has one.
+fn separator_in(cells: [Cell], from: Size, to: Size, cuts_at_hyphens: Bool) -> Separator? {
   proved require is_run(cells, from, to)
   spec chars = chars_of(cells)
-  claim (from > 0 or result.0 == 0) and (to < cells.size or result.1 == to - from)
+  claim only_gives_to_words(result, to - from, from > 0, to < cells.size)
   claim every at in from..to {
-    if is_attached(chars, at, cuts_at_hyphens) { at < from + result.0 or at >= from + result.1 }
+    if is_attached(chars, at, cuts_at_hyphens) { not separates(result, at - from) }
   }
 
   run = Run { before: cells[..from], cells: cells[from..to], after: cells[to..] }
-  (start, end) = run.separator(cuts_at_hyphens)
+  separator = run.separator(cuts_at_hyphens)
 
   // A sign or an inner mark is the last in its run, and goes with the word after it. A minus that
   // ends a word is the first.
   prove every at in from..to {
-    if is_attached(chars, at, cuts_at_hyphens) { at < from + start or at >= from + end }
+    if is_attached(chars, at, cuts_at_hyphens) { not separates(separator, at - from) }
   } by {
     if at + 1 < chars.size { proof word_part_is_word(chars[at + 1]) }
     if at > 0 { proof word_part_is_word(chars[at - 1]) }
     if at > 1 { proof word_part_is_word(chars[at - 2]) }
     if at + 2 < chars.size { proof word_part_is_word(chars[at + 2]) }
     proof attached_is_mark(chars, at, cuts_at_hyphens)
-    prove if is_inner_mark(chars, at, cuts_at_hyphens) { from == at and end == 0 }
-    prove if is_last_minus(chars, at) { from == at and (start > 0 or end == 0) }
+    prove if is_inner_mark(chars, at, cuts_at_hyphens) { from == at and separator is none }
+    prove if is_last_minus(chars, at) { from == at and not separates(separator, 0) }
     prove if starts_double_hyphen(chars, at) { from == at and to == at + 2 }
     prove if starts_double_hyphen(chars, at - 1) { from == at - 1 and to == at + 1 }
-    prove if is_sign(chars, at) { at == to - 1 and end < to - from }
+    prove if is_sign(chars, at) { at == to - 1 and not separates(separator, at - from) }
     prove if is_decimal_comma(chars, at) { at == to - 1 }
     prove if is_decimal_comma(chars, at) { run.has_decimal_comma() }
   }
 
-  (start, end)
+  separator
 }
 
 // An unbroken run of spaces and marks, with the rest of its label on either side.
@@ -77,25 +83,25 @@ fn Run.is_only(self, char: Char) -> Bool { @cells is [only] and only.char == cha
 fn Run.follows_letter(self) -> Bool { has_letter(@before, @before.size - 1) }
 fn Run.follows_digit(self) -> Bool { has_digit(@before, @before.size - 1) }
 
-// Returns where the part of the run that really separates words starts and ends.
-fn Run.separator(self, cuts_at_hyphens: Bool) -> (Int, Int) {
+// Returns none if all of the run belongs to the words beside it.
+fn Run.separator(self, cuts_at_hyphens: Bool) -> Separator? {
   // Marks are only given to a word that's there.
-  claim if @before.is_empty() { result.0 == 0 }
-  claim if @after.is_empty() { result.1 == @cells.size }
+  claim only_gives_to_words(result, @cells.size, not @before.is_empty(), not @after.is_empty())
 
   // A mark that joins its neighbors separates nothing, and a sign goes with its number.
   claim if @is_joining(cuts_at_hyphens) or (@has_double_hyphen() and not cuts_at_hyphens) {
-    result.1 == 0
+    result is none
   }
 
-  claim if @has_sign() or @has_decimal_comma() { result.1 < @cells.size }
+  claim if @has_sign() or @has_decimal_comma() { not separates(result, @cells.size - 1) }
 
   // A minus that ends a word goes with it.
-  claim if @has_last_minus() { result.0 > 0 or result.1 == 0 }
+  claim if @has_last_minus() { not separates(result, 0) }
 
-  if @is_inside_number() or @is_inside_word(cuts_at_hyphens) { return (0, 0) }
+  if @is_inside_number() or @is_inside_word(cuts_at_hyphens) { return none }
   end = @cells.size - @marks_of_next_word()
-  (@marks_of_previous_word(end), end)
+  start = @marks_of_previous_word(end)
+  if start < end { Separator { start, end } } else { none }
 }
 
 // Counts the marks at the run's end that begin the next word, as in "x=-5" or "about .NET".
