@@ -17,28 +17,29 @@ pub spec fn Caption.is_sound(self, label: Str, width: Int?) -> Bool {
 // One of a label's words, and what follows it up to the next one or the label's end.
 type Part { word: Text, after: Text, is_in_short: Bool = false, is_needed: Bool = false }
 
-// What's been decided so far about a label's caption. Labels that look the same have the same
-// `look_id`. `lead` is what the short label has before its first word, and `short_end` is the index
-// of its last one.
+// A label's caption as it stands so far, which is `text`, and what's needed to write it again.
+// `look` is the original's. `lead` is what the short label has before its first word, and
+// `short_end` is the index of its last one.
 pub type Draft {
   pub readonly original: Text,
-  look_id: Size,
+  pub readonly text: Text,
+  look: Text,
   lead: Text,
   parts: List<Part>,
   short_end: Size,
-  is_whole: Bool,
 }
   claim every part in @parts { not part.word.is_empty() }
-  claim @is_whole or any part in @parts { part.is_needed }
+  claim @original.is_empty() or not @text.is_empty()
+  claim @text == @original or any part in @parts { part.is_needed }
 
-// `short` is what a rule left of `whole`.
-pub fn Draft.new(whole: Wording, short: Wording, look_id: Size) -> Draft {
-  proved require whole.is_in_order()
-  claim result.original == whole.text
+// `short` is what a rule left of `label`.
+pub fn Draft.new(label: Wording, short: Wording, width: Int?) -> Draft {
+  proved require label.is_in_order()
+  claim result.original == label.text
 
-  var parts = List.filled_by(whole.words.size, at => Part {
-    word: whole.word(at),
-    after: if at + 1 < whole.words.size { whole.after_word(at) } else { "" },
+  var parts = List.filled_by(label.words.size, at => Part {
+    word: label.word(at),
+    after: if at + 1 < label.words.size { label.after_word(at) } else { "" },
   })
 
   // The short label says what follows its last word, since a heading may have taken a closing mark.
@@ -50,21 +51,38 @@ pub fn Draft.new(whole: Wording, short: Wording, look_id: Size) -> Draft {
     if next == word.index + 1 { part.after = short.after_word(at) }
   }
 
-  lead = short.text[..short.words.first()?.start else 0]
-  short_end = short.words.last()?.index else 0
-  Draft { original: whole.text, look_id, lead, parts, short_end, is_whole: short.words.is_empty() }
+  var draft = Draft {
+    original: label.text,
+    text: label.text,
+    look: look_of(label.text),
+    lead: short.text[..short.words.first()?.start else 0],
+    parts,
+    short_end: short.words.last()?.index else 0,
+  }
+
+  // A label with no word stays whole.
+  if not short.words.is_empty() { draft.write(width) }
+  draft
 }
+
+// Whether the caption is the whole label. Once it is, it stays so.
+pub fn Draft.is_whole(self) -> Bool { @text == @original }
 
 pub fn Draft.caption(self, width: Int?) -> Caption {
   claim result.is_sound(@original, width)
 
-  text = if @is_whole { copy @original } else { @text_of(@words_to_show(width)) }
-  Caption { text, is_too_wide: width is some(limit) and display_width(text) > limit }
+  Caption { text: @text, is_too_wide: width is some(limit) and display_width(@text) > limit }
+}
+
+fn Draft.write(edit self, width: Int?) {
+  proved require any part in @parts { part.is_needed }
+
+  @text = @text_of(@words_to_show(width))
 }
 
 // Returns the indexes of the words that are left once the caption fits, or only needed ones are.
 fn Draft.words_to_show(self, width: Int?) -> List<Size> {
-  claim @is_whole or not result.is_empty()
+  claim if (any part in @parts { part.is_needed }) { not result.is_empty() }
 
   var shown = List<Size>()
   for at, part in @parts {
@@ -112,25 +130,47 @@ fn Draft.after(self, index: Size, next: Size?) -> Str {
   if next is not none { gap } else if index < @short_end { "…" } else { "" }
 }
 
-// Gives more to the drafts of some different labels whose captions look the same.
-pub fn tell_apart(edit drafts: [Draft], clash: [Size]) {
-  claim every at, draft in drafts { draft.original == (old drafts)[at].original }
+// Shows more in the drafts of some different labels whose captions look the same.
+pub fn tell_apart(edit drafts: [Draft], clash: [Size], width: Int?) {
+  claim every at, draft in drafts {
+    draft.original == (old drafts)[at].original
+      and (clash.has(at) or draft.text == (old drafts)[at].text)
+  }
+
+  // No word can tell apart labels that look the same themselves.
+  for at in lookalikes(drafts, clash) { drafts[at].show_whole() }
 
   place = first_difference(drafts, clash)
   var is_any_new = false
   for at in clash {
-    if edit drafts[at].parts.get(place) is some(part) and not part.is_needed {
-      part.is_needed = true
-      is_any_new = true
-    }
+    if drafts[at].need_word(place, width) { is_any_new = true }
   }
 
-  // No word can tell apart labels that look the same themselves.
-  var counts = Map<Size, Int>()
-  for at in clash { counts.increment(drafts[at].look_id) }
+  if is_any_new { return }
+  for at in clash { drafts[at].show_whole() }
+}
+
+// Returns false if the word was needed already, or the label has none at this place.
+fn Draft.need_word(edit self, place: Size, width: Int?) -> Bool {
+  if place >= @parts.size or @parts[place].is_needed { return false }
+  @parts[place].is_needed = true
+  if not @is_whole() { @write(width) }
+  true
+}
+
+fn Draft.show_whole(edit self) { @text = copy @original }
+
+// The labels in a clash that look the same as another in it. Some may be listed more than once.
+fn lookalikes(drafts: [Draft], clash: [Size]) -> List<Size> {
+  claim every at in result { clash.has(at) }
+
+  var found = List<Size>(), first_with_look = Map<Str, Size>()
   for at in clash {
-    if not is_any_new or counts.get(drafts[at].look_id) != 1 { drafts[at].is_whole = true }
+    first = first_with_look.get_or_insert(drafts[at].look, at)
+    if first != at { found.extend([first, at]) }
   }
+
+  found
 }
 
 // The first place where the labels' words aren't all alike. If there's none, it's past their ends.

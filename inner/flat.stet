@@ -56,100 +56,112 @@ fn list_of_distinct(labels: [Str], rule: Rule, width: Int?) -> FlatList {
 
   claim every at, caption in result.captions { caption.is_sound(labels[at], width) }
 
-  var drafts = List<Draft>(), outermost = List<Heading?>(), look_ids = Map<Text, Size>()
+  var drafts = List<Draft>(), outermost = List<Heading?>()
   for done, label in labels {
     invariant drafts.size == done and every at, made in drafts { made.original == labels[at] }
 
-    whole = rule.wording_of(label)
-    (headings, short) = rule.shorten(whole)
-    drafts.push(Draft(whole, short, look_id: look_ids.get_or_insert(look_of(label), done)))
-    if not whole.words.is_empty() { outermost.push(headings.first()) }
+    original = rule.wording_of(label)
+    (headings, short) = rule.shorten(original)
+    drafts.push(Draft(original, short, width))
+    if not original.words.is_empty() { outermost.push(headings.first()) }
   }
 
+  settle(edit drafts, width)
   outermost.dedup()
-  FlatList { title: if outermost is [only] { only } else { none }, captions: settle(drafts, width) }
+  FlatList {
+    title: if outermost is [only] { only } else { none },
+    captions: drafts.map(made => made.caption(width)),
+  }
 }
 
-// Makes the captions, and settles their clashes in rounds until only whole labels look the same.
-// That ends, since each other clash makes a word needed or a label whole.
-fn settle(take drafts: List<Draft>, width: Int?) -> List<Caption> {
-  claim result.size == (old drafts).size and are_told_apart(result, old drafts, [], [])
-  claim every at, caption in result { caption.is_sound((old drafts)[at].original, width) }
+// The labels whose captions have each look.
+type Holders = Map<Text, List<Size>>
 
-  var captions = List.filled(drafts.size, Caption { text: "", is_too_wide: false })
+// Settles the captions' clashes in rounds, until only whole labels look the same. That ends, since
+// each other clash makes a word needed or a label whole.
+fn settle(edit drafts: [Draft], width: Int?) {
+  claim have_same_labels(drafts, old drafts) and are_told_apart(drafts, [], [])
 
-  // Only a label that was in a clash can get a new caption, so a round looks at just those. The
-  // holders of a caption are filed by its look.
-  var holders = Map<Text, List<Size>>(), unsettled = List.filled_by(drafts.size, at => Size(at))
-  while not unsettled.is_empty() {
-    invariant drafts.size == (old drafts).size and captions.size == drafts.size
-    invariant every at, made in drafts { made.original == (old drafts)[at].original }
-    invariant every at, caption in captions {
-      unsettled.has(at) or caption.is_sound((old drafts)[at].original, width)
-    }
+  // Only a label that was in a clash can get a new caption, so a round files just those.
+  var holders = Holders(), unfiled = List.filled_by(drafts.size, at => Size(at))
+  while not unfiled.is_empty() {
+    invariant have_same_labels(drafts, old drafts)
+    invariant are_filed(drafts, holders, unfiled) and are_told_apart(drafts, unfiled, [])
 
-    invariant are_filed(captions, holders, unsettled)
-      and are_told_apart(captions, old drafts, unsettled, [])
+    clashes = file_captions(edit holders, drafts, unfiled)
+    unfiled = settle_clashes(edit drafts, edit holders, clashes, width)
+  }
+}
 
-    var clashes = Set<Text>()
-    for done, at in unsettled {
-      invariant every other, caption in captions {
-        unsettled[done..].has(other) or caption.is_sound((old drafts)[other].original, width)
-      }
+// Files some captions by their looks, and returns those looks that now have several holders.
+fn file_captions(edit holders: Holders, drafts: [Draft], unfiled: [Size]) -> List<Text> {
+  proved require are_filed(drafts, holders, unfiled) and are_told_apart(drafts, unfiled, [])
+  claim are_filed(drafts, holders, []) and are_told_apart(drafts, [], result)
 
-      invariant are_filed(captions, holders, unsettled[done..])
-        and are_told_apart(captions, old drafts, unsettled[done..], clashes.keys())
+  var clashes = Set<Text>()
+  for done, at in unfiled {
+    invariant are_filed(drafts, holders, unfiled[done..])
+      and are_told_apart(drafts, unfiled[done..], clashes.keys())
 
-      captions[at] = drafts[at].caption(width)
-      look = look_of(captions[at].text)
-      edit same = holders.get_or_insert(look, [])
-      same.push(at)
-      if same.size > 1 { clashes.add(look) }
-    }
-
-    unsettled.clear()
-    looks = clashes.keys()
-    for done, look in looks {
-      invariant every at, made in drafts { made.original == (old drafts)[at].original }
-      invariant are_filed(captions, holders, unsettled)
-        and are_told_apart(captions, old drafts, unsettled, looks[done..])
-
-      // Labels that are all whole have no more to show. They stay filed, since another caption may
-      // yet clash with theirs.
-      clash = holders.get(look) else panic("each clash is listed once")
-      if clash.all(at => captions[at].text == drafts[at].original) { continue }
-      draft.tell_apart(edit drafts, clash)
-      unsettled.extend(clash)
-      _ = holders.swap_remove(look)
-    }
+    look = look_of(drafts[at].text)
+    edit same = holders.get_or_insert(look, [])
+    same.push(at)
+    if same.size > 1 { clashes.add(look) }
   }
 
-  captions
+  clashes.keys()
+}
+
+// Tells apart the holders of each of these looks. Returns those that have to be filed again.
+fn settle_clashes(
+  edit drafts: [Draft],
+  edit holders: Holders,
+  looks: [Text],
+  width: Int?,
+) -> List<Size> {
+  proved require are_filed(drafts, holders, []) and are_told_apart(drafts, [], looks)
+  claim have_same_labels(drafts, old drafts)
+  claim are_filed(drafts, holders, result) and are_told_apart(drafts, result, [])
+
+  var unfiled = List<Size>()
+  for done, look in looks {
+    invariant have_same_labels(drafts, old drafts)
+    invariant are_filed(drafts, holders, unfiled) and are_told_apart(drafts, unfiled, looks[done..])
+
+    // Labels that are all whole have no more to show. They stay filed, since another caption may
+    // yet clash with theirs.
+    clash = holders.get(look) else panic("each clash is listed once")
+    if clash.all(at => drafts[at].is_whole()) { continue }
+    draft.tell_apart(edit drafts, clash, width)
+    unfiled.extend(clash)
+    _ = holders.swap_remove(look)
+  }
+
+  unfiled
+}
+
+spec fn have_same_labels(drafts: [Draft], others: [Draft]) -> Bool {
+  drafts.size == others.size and every at, made in drafts { made.original == others[at].original }
 }
 
 // Whether a caption looks like another only if it's its whole label. That leaves out the labels
-// that are waiting for a new caption, and the looks that are listed as clashes.
-spec fn are_told_apart(
-  captions: [Caption],
-  drafts: [Draft],
-  waiting: [Size],
-  clashes: [Text],
-) -> Bool {
-  every a in 0..captions.size {
-    every b in 0..captions.size {
-      if a != b and look_of(captions[a].text) == look_of(captions[b].text) {
-        drafts.get(a)?.original == captions[a].text
+// that are waiting to be filed, and the looks that are listed as clashes.
+spec fn are_told_apart(drafts: [Draft], waiting: [Size], clashes: [Text]) -> Bool {
+  every a in 0..drafts.size {
+    every b in 0..drafts.size {
+      if a != b and look_of(drafts[a].text) == look_of(drafts[b].text) {
+        drafts[a].text == drafts[a].original
           or waiting.has(a)
           or waiting.has(b)
-          or clashes.has(look_of(captions[a].text))
+          or clashes.has(look_of(drafts[a].text))
       }
     }
   }
 }
 
-// Whether each label is among the holders of its caption, unless it's waiting for a new one.
-spec fn are_filed(captions: [Caption], holders: Map<Text, List<Size>>, waiting: [Size]) -> Bool {
-  every at, caption in captions {
-    waiting.has(at) or (holders.get(look_of(caption.text)) is some(same) and same.has(at))
+// Whether each label is among the holders of its caption's look, unless it's waiting to be filed.
+spec fn are_filed(drafts: [Draft], holders: Holders, waiting: [Size]) -> Bool {
+  every at, made in drafts {
+    waiting.has(at) or (holders.get(look_of(made.text)) is some(same) and same.has(at))
   }
 }

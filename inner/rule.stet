@@ -73,10 +73,10 @@ pub fn Rule.apply(self, label: Str) -> Label {
   claim result.short.is_empty() == label.is_empty()
 
   // Every cut is at the edge of a word, and a label that's trimmed keeps all of at least one.
-  spec whole = Wording(label, @cuts_at_hyphens, @names else Names())
-  claim every cut in cuts(result.headings, result.short) { whole.is_edge(cut) }
-  claim result.short == label or whole.has_word_in(result.short)
-  claim every word in whole.words { is_more_than_separators(cells_of(label), word) }
+  spec original = Wording(label, @cuts_at_hyphens, @names else Names())
+  claim every cut in cuts(result.headings, result.short) { original.is_edge(cut) }
+  claim result.short == label or original.has_word_in(result.short)
+  claim every word in original.words { is_more_than_separators(cells_of(label), word) }
 
   // Whatever is taken for a word, no cut parts two characters that belong together.
   claim every cut in cuts(result.headings, result.short) {
@@ -105,18 +105,18 @@ internal fn Rule.wording_of(self, label: Str) -> Wording {
 internal fn Rule.shorten(self, take label: Wording) -> (List<Heading>, Wording) {
   proved require label.is_in_order()
 
-  spec whole = old label
+  spec original = old label
   var headings = List<Heading>(), short = label
   var branches: [Branch] = @branches
   while first_fit(branches, short) is some((at, shorter)) {
     // Each heading can be undone, so all of them can.
-    invariant rebuilt(headings, short.text) == whole.text.bytes
+    invariant rebuilt(headings, short.text) == original.text.bytes
 
     // The words that are left are the original's, so a cut at their edges is at the original's.
-    invariant short.is_in_order() and (short.text == whole.text or short.words.size > 0)
-    invariant every cut in cuts(headings, short.text) { whole.is_edge(cut) }
+    invariant short.is_in_order() and (short.text == original.text or short.words.size > 0)
+    invariant every cut in cuts(headings, short.text) { original.is_edge(cut) }
     invariant every word in short.words {
-      whole.has_word(
+      original.has_word(
         origin(headings, short.text, word.start),
         origin(headings, short.text, word.end),
         short.spelling_of(word),
