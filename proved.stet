@@ -2,9 +2,9 @@
 // written by hand.
 // This file is only here for its proofs, and the package's users can't import it.
 
-import ./inner/grouping { sorted_set }
 import ./inner/names { Names, parts_a_name }
 import ./inner/rule { cuts }
+import ./inner/sets { sorted_set }
 import ./titletrim { Heading, Label, Options, Rule, Trimmed, original_of, trim }
 
 // Returns true if a label comes back from being trimmed and rebuilt.

@@ -1,10 +1,10 @@
 // Shows a trimmed list flat, with a different caption for each different label.
 
 import ./draft { Caption, Draft }
-import ./grouping { sorted_set }
 import ./heading { Heading }
 import ./looks { look_of }
 import ./rule { Rule }
+import ./sets { position_of, sorted_set }
 
 // The heading that all the labels are under, if there is one, and their captions, in order.
 pub data FlatList { title: Heading?, captions: List<Caption> }
@@ -35,13 +35,6 @@ pub fn list(labels: [Str], rule: Rule, width: Int?) -> FlatList {
   distinct = sorted_set(labels)
   FlatList { title, captions } = list_of_distinct(distinct, rule, width)
   FlatList { title, captions: labels.map(label => captions[position_of(label, distinct)]) }
-}
-
-fn position_of(label: Str, sorted: [Str]) -> Size {
-  proved require sorted.has(label) and every at in 1..sorted.size { sorted[at - 1] < sorted[at] }
-  claim result < sorted.size and sorted[result] == label
-
-  sorted.partition_point(other => other < label)
 }
 
 fn list_of_distinct(labels: [Str], rule: Rule, width: Int?) -> FlatList {

@@ -4,6 +4,7 @@ import ./common
 import ./names { Names }
 import ./ranking { Ranking }
 import ./rule { Branch, Rule }
+import ./sets { sorted_set }
 import ./wording { Wording }
 
 pub data Options {
@@ -23,19 +24,9 @@ pub data Options {
   names: List<Text> = [],
 }
 
-pub fn learn(texts: [Str], options: Options) -> Rule { rule_for(sorted_set(texts), options) }
-
 // Sorting makes the rule independent of the labels' order, and a repeat shares nothing worth
 // lifting with its twin.
-pub fn sorted_set(texts: [Str]) -> List<Str> {
-  claim every text in texts { result.has(text) }
-  claim every text in result { texts.has(text) }
-  claim every at in 1..result.size { result[at - 1] < result[at] }
-
-  var distinct = texts.sorted()
-  distinct.dedup()
-  distinct
-}
+pub fn learn(texts: [Str], options: Options) -> Rule { rule_for(sorted_set(texts), options) }
 
 fn rule_for(distinct: [Str], options: Options) -> Rule {
   names = Names(options.names)

@@ -1,6 +1,6 @@
 // Finds the caller's names in a label.
 
-import ./grouping { sorted_set }
+import ./sets { sorted_set }
 
 // Whether a cut just before this byte would fall inside one of the names, anywhere in a text.
 pub spec fn parts_a_name(names: [Text], text: [u8], cut: Int) -> Bool {
