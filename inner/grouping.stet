@@ -1,10 +1,12 @@
 // Chooses the headings for a set of labels.
 
 import ./common
+import ./heading { Heading }
 import ./names { Names }
 import ./ranking { Ranking }
 import ./rule { Branch, Rule }
 import ./sets { sorted_set }
+import ./stretches { Stretch }
 import ./wording { Wording }
 
 pub data Options {
@@ -53,28 +55,15 @@ fn subgroups(labels: [Wording], levels: Size, options: Options) -> List<Branch> 
   var ranking = Ranking(labels, options.lifts_middles, min_parent_saving)
   var branches = List<Branch>()
   while ranking.next() is some(stretch) {
-    members = stretch.labels.map(at => labels[at])
+    heading = best_heading(stretch, labels, options.lifts_middles)
 
-    // They may share more than the stretch. But if a short beginning or ending that they share
-    // overlaps it, the stretch can save more alone.
-    var heading = stretch.heading()
-    if common.heading_for(members, options.lifts_middles) is some(all_shared)
-        and all_shared.saving() >= heading.saving() {
-      heading = all_shared
-    }
+    // Finding the labels that fit means trying all of them, so a heading first has to be worthwhile
+    // for those that suggested it. That also turns down a rare one that needs the others to count.
+    if not is_worthwhile(heading, stretch.labels.size, options) { continue }
 
-    if (members.size - 1) * heading.saving() < options.min_saving { continue }
-
-    // The rule will give this heading every remaining label that it fits, suggested or not.
-    var fitting = List<Size>(), shorts = List<Wording>()
-    for at, label in labels {
-      if ranking.is_taken[at] { continue }
-      shorts.push(heading.shorten(label) else continue)
-      fitting.push(at)
-    }
-
-    // A suggested label doesn't fit if its middle comes just after a name that ends with " …".
-    if shorts.size < 2 or (shorts.size - 1) * heading.saving() < options.min_saving { continue }
+    // Fewer may fit than suggested it, if its middle comes just after a name that ends with " …".
+    (fitting, shorts) = labels_that_fit(heading, labels, ranking.is_taken)
+    if not is_worthwhile(heading, fitting.size, options) { continue }
     for at in fitting { ranking.take_label(at) }
 
     // allow(may-not-terminate): `levels` falls with each call.
@@ -82,4 +71,35 @@ fn subgroups(labels: [Wording], levels: Size, options: Options) -> List<Branch> 
   }
 
   branches
+}
+
+// A stretch's labels may share more than the stretch. But if a short beginning or ending that they
+// share overlaps it, the stretch can save more alone.
+fn best_heading(stretch: Stretch, labels: [Wording], lifts_middles: Bool) -> Heading {
+  alone = stretch.heading()
+  members = stretch.labels.map(at => labels[at])
+  all_shared = common.heading_for(members, lifts_middles) else return alone
+  if all_shared.saving() >= alone.saving() { all_shared } else { alone }
+}
+
+// Whether a heading saves this many labels enough, after it has been shown once.
+fn is_worthwhile(heading: Heading, label_count: Size, options: Options) -> Bool {
+  label_count >= 2 and (label_count - 1) * heading.saving() >= options.min_saving
+}
+
+// Returns the positions of the remaining labels that a heading fits, and what it leaves of each.
+// The rule will give it all of those, whether or not they suggested it.
+fn labels_that_fit(
+  heading: Heading,
+  labels: [Wording],
+  is_taken: [Bool],
+) -> (List<Size>, List<Wording>) {
+  var fitting = List<Size>(), shorts = List<Wording>()
+  for at, has_subgroup in is_taken {
+    if has_subgroup { continue }
+    shorts.push(heading.shorten(labels[at]) else continue)
+    fitting.push(at)
+  }
+
+  (fitting, shorts)
 }

@@ -1,5 +1,3 @@
-import ./heading { Heading }
-
 // There are few words, so that labels often share some. "#" becomes a word that no other label has.
 const words: List<Text> = ["#", "compared", "versus", "a", "(a … b)"]
 

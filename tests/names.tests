@@ -97,6 +97,15 @@ test "a name that ends like a gap doesn't leave another label alone under a head
     == [labels[0], "Other", "…, compared directly with …", "  Rain … snow", "  Ice … fog"]
 }
 
+// The third label has the word "Breakfast,", since a mark follows its comma.
+test "a label that fits a heading by other words joins it, but can't make it save enough" {
+  labels: List<Text> = ["Breakfast, a", "Breakfast, b", "Breakfast, - c", "Other"]
+  expect trim(labels, Options { names: ["- c"], min_saving: 11 }).outline()
+    == "Other\nBreakfast, …\n  a\n  b\n  - c\n"
+  expect trim(labels, Options { names: ["- c"], min_saving: 12 }).outline()
+    == labels.join("\n") + "\n"
+}
+
 test "a later label keeps a name that the first ones didn't have, even after the rule is saved" {
   rule = trim(gdp, Options { names: ["United Arab Emirates"] }).rule
   loaded = json.decode<Rule>(json.encode_deep(rule))
