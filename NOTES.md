@@ -48,7 +48,7 @@
 - Spaces and separators at a name's own ends are part of it, so "Yahoo!" keeps its "!" even at the end of a label. They aren't stripped: "New York " isn't in "Rents in New York".
 - A name that starts or ends inside a visible character, as before an accent, takes all of that character.
 - A name with no word in it counts as a separator, unless it overlaps a word.
-- A rule is saved with its names sorted, and without repeats or an empty one. With no names, it's saved with no `names` field. One that's written by hand may have any list of names, in any order.
+- A rule is saved with its names sorted, and without repeats or an empty one. With no names, it's saved with no `names` field. One that's written by hand may have any list of names, in any order, and keeps its `names` field when it's saved again, even if that's empty.
 
 ### Captions
 - There's no title if no label has a word.

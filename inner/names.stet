@@ -51,12 +51,6 @@ spec fn is_marked(openings: [Bool], name: [u8]) -> Bool {
   openings.get(hash_of(name, min(name.size, opening_size))) == true
 }
 
-// A rule that was written by hand may have its names in any order.
-pub Names is StandIn {
-  fn stand_in(self) -> List<Text> { copy @sorted }
-  fn from_stand_in(take listed: List<Text>) -> Names? { Names(listed) }
-}
-
 // Returns, for each byte of a text, whether a cut just before it would part a name.
 pub fn Names.inner_bytes(self, text: [u8]) -> List<Bool> {
   claim result.size == text.size

@@ -48,22 +48,32 @@ spec fn origin(headings: [Heading], short: [u8], at: Int) -> Int {
 // A heading, and the branches for the subgroups under it.
 pub data Branch { heading: Heading, branches: List<Branch> = [] }
 
-// `names` is none if there aren't any, so that it's left out when the rule is saved.
-pub type Rule { cuts_at_hyphens: Bool, names: Names?, branches: List<Branch> }
+// `saves_names` is whether the saved rule has a `names` field, and matters to nothing else. One
+// that was written by hand with an empty list keeps it.
+pub type Rule { cuts_at_hyphens: Bool, names: Names, saves_names: Bool, branches: List<Branch> }
+
+// A rule as it's saved. A field that's none is left out.
+pub data SavedRule is Json { cuts_at_hyphens: Bool, names: List<Text>?, branches: List<Branch> }
 
 // A rule that's read needs no checking, since `apply` tests each cut on the label itself.
-pub Rule is Json
+pub Rule is StandIn {
+  fn stand_in(self) -> SavedRule {
+    names: List<Text>? = if @saves_names { @names.sorted } else { none }
+    SavedRule { cuts_at_hyphens: @cuts_at_hyphens, names, branches: @branches }
+  }
+
+  fn from_stand_in(take saved: SavedRule) -> Rule? {
+    SavedRule { cuts_at_hyphens, names, branches } = take saved
+    Rule { cuts_at_hyphens, saves_names: names is not none, names: Names(names else []), branches }
+  }
+}
 
 internal fn Rule.new(
   take branches: List<Branch>,
   cuts_at_hyphens: Bool,
   take names: Names = Names(),
 ) -> Rule {
-  Rule { cuts_at_hyphens, names: if names.sorted.is_empty() { none } else { names }, branches }
-}
-
-internal spec fn Rule.listed_names(self) -> [Text] {
-  if @names is some(names) { names.sorted } else { [] }
+  Rule { cuts_at_hyphens, saves_names: not names.sorted.is_empty(), names, branches }
 }
 
 // Trims a label by the first heading that fits it, then by the first under that one, and so on. A
@@ -73,7 +83,7 @@ pub fn Rule.apply(self, label: Str) -> Label {
   claim result.short.is_empty() == label.is_empty()
 
   // Every cut is at the edge of a word, and a label that's trimmed keeps all of at least one.
-  spec original = Wording(label, @cuts_at_hyphens, @names else Names())
+  spec original = Wording(label, @cuts_at_hyphens, @names)
   claim every cut in cuts(result.headings, result.short) { original.is_edge(cut) }
   claim result.short == label or original.has_word_in(result.short)
   claim every word in original.words { is_more_than_separators(cells_of(label), word) }
@@ -84,7 +94,7 @@ pub fn Rule.apply(self, label: Str) -> Label {
   }
 
   claim every cut in cuts(result.headings, result.short) {
-    not parts_a_name(@listed_names(), label, cut)
+    not parts_a_name(@names.sorted, label, cut)
   }
 
   (headings, short) = @shorten(@wording_of(label))
@@ -98,7 +108,7 @@ pub fn Rule.apply(self, label: Str) -> Label {
 
 // A label with the words that this rule finds in it.
 internal fn Rule.wording_of(self, label: Str) -> Wording {
-  Wording(label, @cuts_at_hyphens, @names else Names())
+  Wording(label, @cuts_at_hyphens, @names)
 }
 
 // Returns the headings that a label goes under, and what they leave of its text and its words.

@@ -131,6 +131,21 @@ test "a rule that was written by hand may have any list of names" {
   expect ["a b", "a m", "a z"].map(label => loaded.apply(label).short) == ["a b", "m", "a z"]
 }
 
+test "a rule that was read with an empty list of names is saved with one, unless it was null" {
+  (written, saved) =
+    each((`"names":[],`, `"names":[],`), (`"names":[""],`, `"names":[],`), (`"names":null,`, ""))
+  loaded = json.decode<Rule>(`{"cuts_at_hyphens":false,` + written + `"branches":[]}`)
+  expect json.encode_deep(loaded) == `{"cuts_at_hyphens":false,` + saved + `"branches":[]}`
+}
+
+data Chart is json.Json { title: Text, rule: Rule }
+
+test "a rule can be saved inside a caller's own record" {
+  saved = json.encode_deep(Chart { title: "GDP", rule: trim([], Options { names: ["a b"] }).rule })
+  expect saved == `{"title":"GDP","rule":{"cuts_at_hyphens":false,"names":["a b"],"branches":[]}}`
+  expect json.encode_deep(json.decode<Chart>(saved)) == saved
+}
+
 test "1,000 names are kept whole in 10,000 labels" {
   names = List.filled_by(1000, at => "North Site {at} Depot")
   labels = List.filled_by(10_000, at => "Output in {2000 + at / 1000}: {names[at % 1000]}")
