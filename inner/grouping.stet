@@ -59,11 +59,11 @@ fn subgroups(labels: [Wording], levels: Size, options: Options) -> List<Branch> 
 
     // Finding the labels that fit means trying all of them, so a heading first has to be worthwhile
     // for those that suggested it. That also turns down a rare one that needs the others to count.
-    if not is_worthwhile(heading, stretch.labels.size, options) { continue }
+    if not is_worthwhile(heading, stretch.labels.size, options.min_saving) { continue }
 
     // Fewer may fit than suggested it, if its middle comes just after a name that ends with " …".
     (fitting, shorts) = labels_that_fit(heading, labels, ranking.is_taken)
-    if not is_worthwhile(heading, fitting.size, options) { continue }
+    if not is_worthwhile(heading, fitting.size, options.min_saving) { continue }
     for at in fitting { ranking.take_label(at) }
 
     // allow(may-not-terminate): `levels` falls with each call.
@@ -83,8 +83,8 @@ fn best_heading(stretch: Stretch, labels: [Wording], lifts_middles: Bool) -> Hea
 }
 
 // Whether a heading saves this many labels enough, after it has been shown once.
-fn is_worthwhile(heading: Heading, label_count: Size, options: Options) -> Bool {
-  label_count >= 2 and (label_count - 1) * heading.saving() >= options.min_saving
+fn is_worthwhile(heading: Heading, label_count: Size, min_saving: Size) -> Bool {
+  label_count >= 2 and (label_count - 1) * heading.saving() >= min_saving
 }
 
 // Returns the positions of the remaining labels that a heading fits, and what it leaves of each.
