@@ -1,5 +1,5 @@
-fn words_of(text: Str, cuts_at_hyphens: Bool = false) -> List<Text> {
-  find(text, cuts_at_hyphens).map(word => "{text[word.start..word.end]}")
+fn words_of(text: Str, cuts_at_hyphens: Bool = false, names: [Text] = []) -> List<Text> {
+  find(text, cuts_at_hyphens, Names(names)).map(word => "{text[word.start..word.end]}")
 }
 
 test "spaces and separators divide words" {
@@ -178,7 +178,7 @@ test "a mark is only inside a number if it's one of a number's, with a digit on 
   expect words_of("2x-5 e-5", cuts_at_hyphens: true) == ["2x", "5", "e", "5"]
 }
 
-test "a period is only inside a word between initials" {
+test "a period joins two initials, but neither it nor a middle dot joins just any two words" {
   expect words_of("U.S Node.js cpu.x 1.a a·1")
     == ["U.S", "Node", "js", "cpu", "x", "1", "a", "a", "1"]
 }
@@ -363,43 +363,39 @@ test "no formatting character hides the digit or the bracket after it" {
   }
 }
 
-fn words_with(text: Str, names: [Text]) -> List<Text> {
-  find(text, false, Names(names)).map(word => "{text[word.start..word.end]}")
-}
-
 test "a name is one word, with the spaces and separators in it and at its ends" {
   name = each("New York", "AC/DC", "Bonaire, Saba", "Yahoo!", " York ", "a … b")
-  expect words_with(name, [name]) == [name]
-  expect words_with("in, {name}, then {name}", [name]) == ["in", name, "then", name]
+  expect words_of(name, names: [name]) == [name]
+  expect words_of("in, {name}, then {name}", names: [name]) == ["in", name, "then", name]
 }
 
 test "a name doesn't change which marks the word beside it keeps" {
   expect words_of("in, - Other -") == ["in,", "Other"]
-  expect words_with("in, - Other -, then - Other -", ["- Other -"])
+  expect words_of("in, - Other -, then - Other -", names: ["- Other -"])
     == ["in,", "- Other -", "then", "- Other -"]
 }
 
 test "a name takes in any word, number or phrase that it overlaps" {
   word =
     each("New York's", "ex-New York", "New Yorker", "Gate 1 500", "(to New) York", "(New York a)")
-  expect words_with("a {word} z", ["New York", "Gate 1", ") York"]) == ["a", word, "z"]
+  expect words_of("a {word} z", names: ["New York", "Gate 1", ") York"]) == ["a", word, "z"]
 }
 
 test "names that overlap are one word, and those that only touch aren't" {
-  expect words_with("New York Times sales", ["New York", "York Times"])
+  expect words_of("New York Times sales", names: ["New York", "York Times"])
     == ["New York Times", "sales"]
-  expect words_with("a - b", ["a -", "- b"]) == ["a - b"]
-  expect words_with("a - b", ["a -", " b"]) == ["a -", " b"]
-  expect words_with("Yahoo!Mail", ["Yahoo!"]) == ["Yahoo!", "Mail"]
+  expect words_of("a - b", names: ["a -", "- b"]) == ["a - b"]
+  expect words_of("a - b", names: ["a -", " b"]) == ["a -", " b"]
+  expect words_of("Yahoo!Mail", names: ["Yahoo!"]) == ["Yahoo!", "Mail"]
 }
 
 test "a name takes all of each visible character that it has a part of" {
-  expect words_with("a\r\nb", ["a\r"]) == ["a\r\n", "b"]
-  expect words_with("a \u{301}b", ["\u{301}b"]) == ["a", " \u{301}b"]
-  expect words_with("\u{200e}a b c", ["\u{200e}a b"]) == ["\u{200e}a b", "c"]
+  expect words_of("a\r\nb", names: ["a\r"]) == ["a\r\n", "b"]
+  expect words_of("a \u{301}b", names: ["\u{301}b"]) == ["a", " \u{301}b"]
+  expect words_of("\u{200e}a b c", names: ["\u{200e}a b"]) == ["\u{200e}a b", "c"]
 }
 
 test "a name with no word in it isn't one, but can be part of one" {
-  expect words_with("!!! - Wikipedia", ["!!!", " ", "-"]) == ["Wikipedia"]
-  expect words_with("Wham! - live", ["! -"]) == ["Wham! -", "live"]
+  expect words_of("!!! - Wikipedia", names: ["!!!", " ", "-"]) == ["Wikipedia"]
+  expect words_of("Wham! - live", names: ["! -"]) == ["Wham! -", "live"]
 }

@@ -1,25 +1,8 @@
 // Examples of captions, using only what a caller can see.
 
 import json
-import titletrim { FlatList, Heading, Label, Options, Rule, Trimmed, trim }
-
-fn shown(list: FlatList) -> List<Text> {
-  list.captions.map(caption => caption.text + if caption.is_too_wide { " (too wide)" } else { "" })
-}
-
-fn title_of(list: FlatList) -> Text? { list.title.map(heading => "{heading}") }
-
-fn trimmed_by(rule: Rule, labels: [Text]) -> Trimmed {
-  var result = Trimmed { labels: [], rule }
-  for label in labels { result.add(label) }
-  result
-}
-
-fn rule_of(heading: Heading) -> Rule {
-  json.decode<Rule>(
-    "\{\"cuts_at_hyphens\":false,\"branches\":[\{\"heading\":{json.encode(heading)}}]}"
-  )
-}
+import titletrim { FlatList, Heading, Label, Options, Rule, trim }
+import ./helpers { rule_of, shown, title_of, trimmed_by }
 
 test "one odd label costs the list its title, but not its trimming" {
   list = trim(["Revenue 2020", "Revenue 2021", "Revenue 2022", "Total"]).flat()

@@ -2,47 +2,40 @@
 
 import json
 import titletrim { Options, Rule, trim }
-
-fn outline(labels: [Text], names: [Text]) -> List<Text> {
-  trim(labels, Options { names }).outline().lines().map(line => "{line}")
-}
-
-fn captions(labels: [Text], options: Options, width: Int) -> List<Text> {
-  trim(labels, options).flat(width).captions.map(caption => {
-    caption.text + if caption.is_too_wide { " (too wide)" } else { "" }
-  })
-}
+import ./helpers { outline, shown }
 
 const gdp: List<Text> = ["GDP - United States", "GDP - United Kingdom"]
 
 test "a name stays whole in the short label" {
-  expect outline(gdp, ["United States", "United Kingdom"])
+  expect outline(gdp, Options { names: ["United States", "United Kingdom"] })
     == ["GDP - …", "  United States", "  United Kingdom"]
-  expect outline(gdp, []) == ["GDP - United …", "  States", "  Kingdom"]
+  expect outline(gdp) == ["GDP - United …", "  States", "  Kingdom"]
 }
 
 test "a name in one label stops the others from sharing a part of it" {
-  expect outline(["Population of North Korea", "Population of South Korea"], ["South Korea"])
-    == ["Population of …", "  North Korea", "  South Korea"]
+  expect outline(["Population of North Korea", "Population of South Korea"], Options {
+    names: ["South Korea"],
+  }) == ["Population of …", "  North Korea", "  South Korea"]
 }
 
 test "a name goes whole into a heading" {
-  expect outline(["New York rents", "New York wages"], ["New York"])
+  expect outline(["New York rents", "New York wages"], Options { names: ["New York"] })
     == ["New York …", "  rents", "  wages"]
 }
 
 test "names that overlap count as one word" {
-  expect outline(["New York Times sales", "New Delhi Times sales"], ["New York", "York Times"])
-    == ["… sales", "  New York Times", "  New Delhi Times"]
+  expect outline(["New York Times sales", "New Delhi Times sales"], Options {
+    names: ["New York", "York Times"],
+  }) == ["… sales", "  New York Times", "  New Delhi Times"]
 }
 
 test "a name has to match exactly, and an empty one does nothing" {
-  expect outline(["Rents in new york", "Rents in new jersey"], ["New York", ""])
+  expect outline(["Rents in new york", "Rents in new jersey"], Options { names: ["New York", ""] })
     == ["Rents in new …", "  york", "  jersey"]
 }
 
 test "a space at a name's end has to match too" {
-  expect outline(["Rents in New York", "Rents in New Jersey"], ["New York "])
+  expect outline(["Rents in New York", "Rents in New Jersey"], Options { names: ["New York "] })
     == ["Rents in New …", "  York", "  Jersey"]
 }
 
@@ -53,37 +46,37 @@ test "a name isn't cut at its hyphen" {
 }
 
 test "a caption shows a name whole" {
-  expect captions(
-    ["Costa Rica exports by year", "Chile imports"],
-    Options { names: ["Costa Rica"] },
-    10,
-  ) == ["Costa Rica… (too wide)", "Chile…"]
+  list = trim(["Costa Rica exports by year", "Chile imports"], Options { names: ["Costa Rica"] })
+  expect shown(list.flat(10)) == ["Costa Rica… (too wide)", "Chile…"]
 }
 
 test "a clash brings back a whole name" {
   options = Options { subgroup_levels: 0, names: ["New York", "New Delhi"] }
-  expect captions(["Flights to New York today", "Flights to New Delhi today", "Home"], options, 10)
+  list = trim(["Flights to New York today", "Flights to New Delhi today", "Home"], options)
+  expect shown(list.flat(10))
     == ["Flights … New York… (too wide)", "Flights … New Delhi… (too wide)", "Home"]
 }
 
 test "a caption drops a name whole" {
-  expect captions(["Tea of Sri Lanka", "Other"], Options { names: ["Sri Lanka"] }, 12)
+  expect shown(trim(["Tea of Sri Lanka", "Other"], Options { names: ["Sri Lanka"] }).flat(12))
     == ["Tea of…", "Other"]
 }
 
 test "a caption can stop at a mark inside a word, unless the word is a name" {
   labels: List<Text> = ["P!nk live in Berlin", "Other"]
-  expect captions(labels, Options {}, 5)[0] == "P!nk…"
-  expect captions(labels, Options {}, 4)[0] == "P…"
-  expect captions(labels, Options { names: ["P!nk"] }, 4)[0] == "P!nk… (too wide)"
+  expect shown(trim(labels).flat(5))[0] == "P!nk…"
+  expect shown(trim(labels).flat(4))[0] == "P…"
+  expect shown(trim(labels, Options { names: ["P!nk"] }).flat(4))[0] == "P!nk… (too wide)"
 }
 
 test "a name's closing mark doesn't go in a heading" {
-  expect outline(["Ask Yahoo!", "Ask Wham!"], ["Yahoo!"]) == ["Ask …", "  Yahoo!", "  Wham!"]
+  expect outline(["Ask Yahoo!", "Ask Wham!"], Options { names: ["Yahoo!"] })
+    == ["Ask …", "  Yahoo!", "  Wham!"]
 }
 
 test "a name with no word in it is never all that's left of a label" {
-  expect outline(["Live: !!!", "Live: Queen"], ["!!!"]) == ["Live: !!!", "Live: Queen"]
+  expect outline(["Live: !!!", "Live: Queen"], Options { names: ["!!!"] })
+    == ["Live: !!!", "Live: Queen"]
 }
 
 test "a name that ends like a gap doesn't leave another label alone under a heading" {
@@ -92,18 +85,17 @@ test "a name that ends like a gap doesn't leave another label alone under a head
     "Rain, compared directly with snow",
     "Other",
   ]
-  expect outline(labels, ["Wait …"]) == labels
-  expect outline(labels + ["Ice, compared directly with fog"], ["Wait …"])
+  expect outline(labels, Options { names: ["Wait …"] }) == labels
+  expect outline(labels + ["Ice, compared directly with fog"], Options { names: ["Wait …"] })
     == [labels[0], "Other", "…, compared directly with …", "  Rain … snow", "  Ice … fog"]
 }
 
 // The third label has the word "Breakfast,", since a mark follows its comma.
 test "a label that fits a heading by other words joins it, but can't make it save enough" {
   labels: List<Text> = ["Breakfast, a", "Breakfast, b", "Breakfast, - c", "Other"]
-  expect trim(labels, Options { names: ["- c"], min_saving: 11 }).outline()
-    == "Other\nBreakfast, …\n  a\n  b\n  - c\n"
-  expect trim(labels, Options { names: ["- c"], min_saving: 12 }).outline()
-    == labels.join("\n") + "\n"
+  expect outline(labels, Options { names: ["- c"], min_saving: 11 })
+    == ["Other", "Breakfast, …", "  a", "  b", "  - c"]
+  expect outline(labels, Options { names: ["- c"], min_saving: 12 }) == labels
 }
 
 test "a later label keeps a name that the first ones didn't have, even after the rule is saved" {
@@ -115,7 +107,7 @@ test "a later label keeps a name that the first ones didn't have, even after the
   }
 }
 
-test "a rule is saved with its names in order, and as it was before if it has none" {
+test "a rule is saved with its names in order, and with no such field if it has none" {
   expect json.encode_deep(trim([], Options { names: ["b c", "", "a", "b c"] }).rule)
     == `{"cuts_at_hyphens":false,"names":["a","b c"],"branches":[]}`
 

@@ -7,6 +7,7 @@ import random
 import titletrim { Heading, Label, Options, Rule, Trimmed, trim }
 import unicode
 import ../inner/words
+import ./helpers { rule_of }
 import ./plain_captions { Known, seen }
 import ./plain_names { Span }
 import ./unbroken
@@ -282,11 +283,6 @@ test "any text at all can be trimmed, and keeps the promises" (sample: Sample, e
   }
 }
 
-fn rule_of(heading: Heading, cuts_at_hyphens: Bool) -> Rule {
-  branch = "\{\"heading\":{json.encode(heading)}}"
-  json.decode<Rule>("\{\"cuts_at_hyphens\":{cuts_at_hyphens},\"branches\":[{branch}]}")
-}
-
 type Picks = List<u8> where 1 <= it.size <= 10
 
 // `trim` only tries the cuts that its labels suggest. This asks for every one there is.
@@ -344,7 +340,7 @@ test "the outline has a line for each heading and each label, at its depth" (
   expect result.outline() == expected.map(line => line.replace("{line_break}", "↵") + "\n").join("")
 }
 
-test "a saved rule trims as it did before" (sample: Sample) {
+test "a rule trims the same once it's saved and read back" (sample: Sample) {
   result = trim(sample.texts(), sample.options())
   loaded = json.decode<Rule>(json.encode_deep(result.rule))
   expect sample.texts().map(text => loaded.apply(text)) == result.labels

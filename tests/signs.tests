@@ -1,37 +1,22 @@
 // Examples of signs and decimal marks that stay with their words, using only what a caller can see.
 
-import json
-import titletrim { Options, Rule, trim }
-
-fn outline(labels: [Text], cuts_at_hyphens: Bool = false) -> List<Text> {
-  trim(labels, Options { cuts_at_hyphens }).outline().lines().map(line => "{line}")
-}
-
-fn captions(labels: [Text], width: Int? = none) -> List<Text> {
-  trim(labels).flat(width).captions.map(caption => caption.text)
-}
-
-fn title(labels: [Text]) -> Text? { trim(labels).flat().title.map(heading => "{heading}") }
-
-// What a rule that was saved with this heading leaves of a label.
-fn short_under(heading: Str, label: Str) -> Text {
-  saved = "\{\"cuts_at_hyphens\":false,\"branches\":[\{\"heading\":{heading}}]}"
-  json.decode<Rule>(saved).apply(label).short
-}
+import titletrim { Heading, Options, trim }
+import ./helpers { outline, rule_of, shown, title_of }
 
 test "a rating keeps the minus that ends it" {
   ratings: List<Text> = ["AAA", "AA+", "AA-", "A+", "A-", "BBB+", "BBB-"]
   labels = ratings.map(rating => "Yield of {rating} corporate bonds")
   expect outline(labels) == ["Yield of … corporate bonds"] + ratings.map(rating => "  {rating}")
-  expect captions(labels) == ratings and title(labels) == "Yield of … corporate bonds"
+  list = trim(labels).flat()
+  expect shown(list) == ratings and title_of(list) == "Yield of … corporate bonds"
 }
 
 test "a last minus stays with its word before a space, a mark or the label's end" {
-  cuts_at_hyphens = each(false, true)
-  expect outline(["Closing balance 100-", "Closing balance 250-"], cuts_at_hyphens)
+  options = Options { cuts_at_hyphens: each(false, true) }
+  expect outline(["Closing balance 100-", "Closing balance 250-"], options)
     == ["Closing balance …", "  100-", "  250-"]
-  expect outline(["AA-: yield", "A-: yield"], cuts_at_hyphens) == ["…: yield", "  AA-", "  A-"]
-  expect outline(["Q1- Sales", "Q2- Sales"], cuts_at_hyphens) == ["… Sales", "  Q1-", "  Q2-"]
+  expect outline(["AA-: yield", "A-: yield"], options) == ["…: yield", "  AA-", "  A-"]
+  expect outline(["Q1- Sales", "Q2- Sales"], options) == ["… Sales", "  Q1-", "  Q2-"]
 }
 
 test "an en dash between two words still separates them" {
@@ -39,11 +24,11 @@ test "an en dash between two words still separates them" {
 }
 
 test "a caption that drops words keeps the minus of its last one" {
-  expect captions(["HIV- women", "HIV+ men"], width: 5) == ["HIV-…", "HIV+…"]
+  expect shown(trim(["HIV- women", "HIV+ men"]).flat(5)) == ["HIV-…", "HIV+…"]
 }
 
-test "a rule that was saved earlier no longer cuts off a last minus" {
-  expect short_under(`{"start":"Grade ","middles":[],"end":"-"}`, "Grade A-") == "Grade A-"
+test "a saved rule can't cut off a last minus" {
+  expect rule_of(Heading { start: "Grade ", end: "-" }).apply("Grade A-").short == "Grade A-"
 }
 
 test "a debt keeps its sign when a space follows its currency" {
@@ -51,7 +36,8 @@ test "a debt keeps its sign when a space follows its currency" {
   amounts =
     ["-CHF 50.00", "-CHF 120.00", "-CHF 300.00", "CHF 75.00"].map(text => text.replace(" ", space))
   labels = amounts.map(amount => "Balance {amount}")
-  expect captions(labels) == amounts and title(labels) == "Balance …"
+  list = trim(labels).flat()
+  expect shown(list) == amounts and title_of(list) == "Balance …"
 }
 
 test "a currency may have a currency sign or a period" {
@@ -66,18 +52,19 @@ test "a currency with no sign before it is still lifted" {
 }
 
 test "a caption shows or drops a signed amount whole" {
-  expect captions(["Rent -CHF 50.00", "+CHF 9.00 back"], width: 10) == ["Rent…", "+CHF 9.00…"]
+  expect shown(trim(["Rent -CHF 50.00", "+CHF 9.00 back"]).flat(10)) == ["Rent…", "+CHF 9.00…"]
 }
 
-test "a rule that was saved earlier no longer cuts an amount after its currency" {
-  expect short_under(`{"start":"Balance -CHF ","middles":[],"end":""}`, "Balance -CHF 50.00")
+test "a saved rule can't cut an amount after its currency" {
+  expect rule_of(Heading { start: "Balance -CHF " }).apply("Balance -CHF 50.00").short
     == "Balance -CHF 50.00"
 }
 
 test "a number keeps the decimal comma that it starts with" {
   numbers: List<Text> = ["-,45", "-,30", "-,12", "-,08", ",20"]
   labels = numbers.map(number => "Korrelation r={number}")
-  expect captions(labels) == numbers and title(labels) == "Korrelation r=…"
+  list = trim(labels).flat()
+  expect shown(list) == numbers and title_of(list) == "Korrelation r=…"
   expect outline(["Signifikant bei p<,05", "Signifikant bei p<,01"])
     == ["Signifikant bei …", "  p<,05", "  p<,01"]
 }
@@ -88,8 +75,8 @@ test "a comma after any other symbol, or after a sign that ends a word, still se
     == ["Share {word},…", "  2020", "  2021"]
 }
 
-test "a rule that was saved earlier no longer cuts after a decimal comma" {
-  expect short_under(`{"start":"r=-,","middles":[],"end":""}`, "r=-,45") == "r=-,45"
+test "a saved rule can't cut after a decimal comma" {
+  expect rule_of(Heading { start: "r=-," }).apply("r=-,45").short == "r=-,45"
 }
 
 test "two hyphens before a digit make no minus" {
@@ -97,15 +84,15 @@ test "two hyphens before a digit make no minus" {
     == ["United States--… century", "  History--19th", "  History--20th"]
   expect outline(["Years 1990--2000", "Years 1990--2010"])
     == ["Years …", "  1990--2000", "  1990--2010"]
-  expect captions(["Sales--2020", "Sales--2021"]) == ["Sales--2020", "Sales--2021"]
+  expect shown(trim(["Sales--2020", "Sales--2021"]).flat()) == ["Sales--2020", "Sales--2021"]
 }
 
 test "with cuts at hyphens, the second of two is still a minus" {
-  expect outline(["lr--5", "lr--3"], cuts_at_hyphens: true) == ["lr-…", "  -5", "  -3"]
+  expect outline(["lr--5", "lr--3"], Options { cuts_at_hyphens: true }) == ["lr-…", "  -5", "  -3"]
 }
 
-test "a rule that was saved earlier no longer cuts between two hyphens" {
-  expect short_under(`{"start":"Sales-","middles":[],"end":""}`, "Sales--2020") == "Sales--2020"
+test "a saved rule can't cut between two hyphens" {
+  expect rule_of(Heading { start: "Sales-" }).apply("Sales--2020").short == "Sales--2020"
 }
 
 test "any short word between a sign and a number passes for a currency" {
