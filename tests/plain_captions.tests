@@ -3,13 +3,14 @@
 
 import titletrim { Caption, Label }
 import unicode
+import ./spans { Worded }
 
-// A label, the offsets at which its words start and end, and how it was trimmed.
-pub data Known { text: Text, starts: List<Int>, ends: List<Int>, label: Label }
+// A label with its words, and how it was trimmed.
+type Known { original: Worded, label: Label }
 
 // Returns the offset in the original of each byte of the short label, or -1 for a byte of a gap.
 fn Known.origins(self) -> List<Int> {
-  var origins = List.filled_by(@text.size, at => Int(at))
+  var origins = List.filled_by(@original.text.size, at => Int(at))
   for depth, heading in @label.headings {
     inner = Label { headings: @label.headings[depth + 1..], short: @label.short }
     short = inner.rebuild() else panic("a label from a rule can be rebuilt")
@@ -30,32 +31,36 @@ fn Known.origins(self) -> List<Int> {
 // The places of the words that the short label has.
 fn Known.short_words(self) -> List<Int> {
   origins = @origins()
-  List.filled_by(@starts.size, at => Int(at)).filter(place => origins.has(@starts[place]))
+  words = @original.words
+  List.filled_by(words.size, at => Int(at)).filter(place => origins.has(words[place].start))
 }
 
-fn Known.word(self, place: Int) -> List<Char>? { seen(@text[try @starts.get(place)..@ends[place]]) }
+fn Known.word(self, place: Int) -> List<Char>? {
+  word = try @original.words.get(place)
+  seen(@original.text[word.start..word.end])
+}
 
 fn Known.written(self, places: [Int]) -> Text {
   short = @short_words()
   if places == short { return @label.short }
 
+  Worded { text, words } = @original
   origins = @origins()
-  var text = ""
-  if places[0] == 0 and origins[0] == 0 { text.add(@text[..@starts[0]]) }
+  var caption = ""
+  if places[0] == 0 and origins[0] == 0 { caption.add(text[..words[0].start]) }
   for at, place in places {
     if at > 0 {
-      text.add(
-        if places[at - 1] == place - 1 { @text[@ends[place - 1]..@starts[place]] } else { " … " }
-      )
+      is_next = places[at - 1] == place - 1
+      caption.add(if is_next { text[words[place - 1].end..words[place].start] } else { " … " })
     }
 
-    text.add(@text[@starts[place]..@ends[place]])
+    caption.add(text[words[place].start..words[place].end])
   }
 
   last = places[places.size - 1]
-  if short.any(place => place > last) { return text + "…" }
-  if last == @starts.size - 1 and origins.has(@text.size - 1) { text.add(@text[@ends[last]..]) }
-  text
+  if short.any(place => place > last) { return caption + "…" }
+  if last == words.size - 1 and origins.has(text.size - 1) { caption.add(text[words[last].end..]) }
+  caption
 }
 
 // What a reader sees of a text.
@@ -79,7 +84,10 @@ type State { known: Known, needed: Set<Int>, is_whole: Bool }
 
 fn State.caption(self, width: Int?) -> Caption {
   if @is_whole {
-    return Caption { text: @known.text, is_too_wide: is_wider(@known.text, width) }
+    return Caption {
+      text: @known.original.text,
+      is_too_wide: is_wider(@known.original.text, width),
+    }
   }
 
   var places = Set.of(@known.short_words()).union(@needed).keys().sorted()
@@ -93,11 +101,14 @@ fn State.caption(self, width: Int?) -> Caption {
   Caption { text: @known.written(places), is_too_wide: false }
 }
 
-pub fn captions(labels: [Known], width: Int?) -> List<Caption> {
-  var states = labels.map(known => State {
-    known,
-    needed: Set.of(known.short_words().first_items(1)),
-    is_whole: known.starts.is_empty(),
+pub fn captions(originals: [Worded], labels: [Label], width: Int?) -> List<Caption> {
+  var states = List.filled_by(labels.size, at => {
+    known = Known { original: originals[at], label: labels[at] }
+    State {
+      known,
+      needed: Set.of(known.short_words().first_items(1)),
+      is_whole: known.original.words.is_empty(),
+    }
   })
 
   loop {
@@ -111,14 +122,14 @@ pub fn captions(labels: [Known], width: Int?) -> List<Caption> {
         if look == looks[at] { alike.push(before[other]) }
       }
 
-      others = alike.filter(other => other.known.text != state.known.text)
+      others = alike.filter(other => other.known.original.text != state.known.original.text)
       if others.is_empty() or alike.all(other => other.is_whole) { continue }
       has_clash = true
-      if others.any(other => seen(other.known.text) == seen(state.known.text)) {
+      if others.any(other => seen(other.known.original.text) == seen(state.known.original.text)) {
         state.is_whole = true
       }
 
-      longest = alike.map(other => other.known.starts.size).max() else 0
+      longest = alike.map(other => other.known.original.words.size).max() else 0
       var place = 0
       while place < longest
           and alike.all(other => other.known.word(place) == state.known.word(place)) {

@@ -2,9 +2,7 @@
 // code with the package.
 
 import unicode
-
-// Some of a label's bytes.
-pub data Span { start: Int, end: Int }
+import ./spans { Span, Worded }
 
 // Every place where a text has one of the names.
 pub fn places(text: Str, names: [Text]) -> List<Span> {
@@ -37,11 +35,11 @@ fn characters(text: Str) -> List<Span> {
   found
 }
 
-// Returns a label's words, given those that it has with no names. Each grows until nothing is left
-// that it only partly covers.
-pub fn words(text: Str, plain_words: [Span], names: [Text]) -> List<Span> {
-  wholes = plain_words + places(text, names) + characters(text)
-  var grown = copy plain_words
+// Returns a label with its words, given those that it has with no names. Each grows until nothing
+// is left that it only partly covers.
+pub fn with_names(plain: Worded, names: [Text]) -> Worded {
+  wholes = plain.words + places(plain.text, names) + characters(plain.text)
+  var grown = copy plain.words
   for edit word in grown {
     while wholes.first_where(whole => partly_covers(word, whole)) is some(whole) {
       word = Span { start: min(word.start, whole.start), end: max(word.end, whole.end) }
@@ -49,7 +47,7 @@ pub fn words(text: Str, plain_words: [Span], names: [Text]) -> List<Span> {
   }
 
   grown.dedup()
-  grown
+  Worded { text: plain.text, words: grown }
 }
 
 fn partly_covers(word: Span, whole: Span) -> Bool {

@@ -8,8 +8,9 @@ import titletrim { Heading, Label, Options, Rule, Trimmed, trim }
 import unicode
 import ../inner/words
 import ./helpers { rule_of }
-import ./plain_captions { Known, seen }
-import ./plain_names { Span }
+import ./plain_captions { seen }
+import ./plain_names { with_names }
+import ./spans { Span, Worded }
 import ./unbroken
 
 // Labels are made from these, so the test knows where a cut may fall without asking the package.
@@ -79,30 +80,30 @@ type Phrase = List<Piece> where 1 <= it.size <= 3
 type Recipe = List<u8> where it.size <= 6
 type Small = Int where 0 <= it <= 12
 
-// A label, and the offsets at which its atoms start and end.
-type Made { text: Text = "", starts: List<Int> = [], ends: List<Int> = [] }
-
-fn Sample.make(self, recipe: [u8]) -> Made {
-  var made = Made {}
+fn Sample.make(self, recipe: [u8]) -> Worded {
+  var made = Worded {}
   for piece in recipe.flat_map(pick => @phrases[Int(pick) % 5]) {
     if not made.text.is_empty() {
       made.text.add(separators[Int(piece.separator) % separators.size])
     }
 
     atom = atoms[Int(piece.atom) % atoms.size]
-    made.starts.push(made.text.size)
+    var word = ""
     for char in atom.chars {
       // The caller can have a word cut at its hyphen, but never a number or a last minus.
       is_cut = @cuts_at_hyphens
         and char is '-' | '\u{2011}'
         and atom[0].is_letter()
         and not atom.ends_with("-")
-      if is_cut { made.ends.push(made.text.size) }
-      made.text.push_char(char)
-      if is_cut { made.starts.push(made.text.size) }
+      if is_cut {
+        made.add_word(replace(edit word, ""))
+        made.text.push_char(char)
+      } else {
+        word.push_char(char)
+      }
     }
 
-    made.ends.push(made.text.size)
+    made.add_word(word)
   }
 
   made
@@ -151,18 +152,24 @@ fn restored(heading: Heading, short: Str) -> Text {
   text + heading.end
 }
 
-fn expect_promises(made: Made, label: Label) {
-  expect label.rebuild() == made.text
+fn expect_promises(made: Worded, label: Label) {
+  expect_cuts_at(made.text, made.starts(), made.ends(), label)
+}
+
+// Expects a label to be rebuilt exactly, and each part that a heading leaves of it to run from one
+// of `starts` to one of `ends`.
+fn expect_cuts_at(text: Str, starts: [Int], ends: [Int], label: Label) {
+  expect label.rebuild() == text
 
   // What's left under each heading, from the outermost in.
   var shorts: List<Text> = [label.short]
   for heading in reverse label.headings { shorts.insert(0, restored(heading, shorts[0])) }
-  expect shorts[0] == made.text
+  expect shorts[0] == text
 
-  var marked = List.filled_by(made.text.size, at => Marked {
-    byte: made.text[at],
-    is_start: made.starts.has(at),
-    is_end: made.ends.has(at + 1),
+  var marked = List.filled_by(text.size, at => Marked {
+    byte: text[at],
+    is_start: starts.has(at),
+    is_end: ends.has(at + 1),
   })
 
   for at, heading in label.headings { marked = cut(marked, heading, shorts[at + 1]) }
@@ -264,7 +271,7 @@ fn odd_text(picks: [u8]) -> Text { picks.map(pick => scraps[Int(pick) % scraps.s
 // Checks a label that wasn't made from atoms, against the model of what has to stay unbroken.
 fn expect_promises_of_any(text: Str, cuts_at_hyphens: Bool, label: Label) {
   edges = unbroken.edges(text, cuts_at_hyphens)
-  expect_promises(Made { text, starts: edges, ends: edges }, label)
+  expect_cuts_at(text, edges, edges, label)
   expect label.short == text or unbroken.has_word(label.short)
   expect label.headings.is_empty() or not unicode.trim(label.short).is_empty()
 }
@@ -355,19 +362,15 @@ fn trimmed_in_two(texts: [Text], first_size: Size, options: Options) -> Trimmed 
   result
 }
 
-fn expect_plain_captions(all: [Made], result: Trimmed, width: Int?) {
-  known = List.filled_by(all.size, at => Known {
-    text: all[at].text,
-    starts: all[at].starts,
-    ends: all[at].ends,
-    label: result.labels[at],
-  })
-
+fn expect_plain_captions(all: [Worded], result: Trimmed, width: Int?) {
   list = result.flat(width)
-  expect list.captions == plain_captions.captions(known, width)
+  expect list.captions == plain_captions.captions(all, result.labels, width)
 
-  tops =
-    known.filter(label => not label.starts.is_empty()).map(label => label.label.headings.first())
+  var tops = List<Heading?>()
+  for at, made in all {
+    if not made.words.is_empty() { tops.push(result.labels[at].headings.first()) }
+  }
+
   expect list.title
     == if tops.all(top => top == tops[0]) and not tops.is_empty() { tops[0] } else { none }
 }
@@ -383,16 +386,14 @@ test "captions are those of a plain model, and show only whole atoms" (
 }
 
 // With so few words, most labels clash. They have marks at their ends too.
-fn crowded_label(edit rng: random.Rng) -> Made {
+fn crowded_label(edit rng: random.Rng) -> Worded {
   few: List<Text> = ["a", "longer", "東京", "(b c)"]
   between: List<Text> = [" ", " ", " ", " - ", " … ", "\t"]
   endings: List<Text> = ["", "", "", "?", " …", " "]
-  var made = Made { text: if rng.below(6) == 0 { "• " } else { "" } }
+  var made = Worded { text: if rng.below(6) == 0 { "• " } else { "" } }
   for at in 0..rng.below(7) {
     if at > 0 { made.text.add(between[rng.below(between.size)]) }
-    made.starts.push(made.text.size)
-    made.text.add(few[rng.below(few.size)])
-    made.ends.push(made.text.size)
+    made.add_word(few[rng.below(few.size)])
   }
 
   made.text.add(endings[rng.below(endings.size)])
@@ -437,7 +438,8 @@ test "captions look the same only if their labels do, and are those of a plain m
     expect label_of.get_or_insert(seen(caption.text), seen(texts[at])) == seen(texts[at])
   }
 
-  expect_plain_captions(texts.map(text => made_with_names(text, options)), result, width)
+  all = texts.map(text => with_names(with_own_words(text, options), options.names))
+  expect_plain_captions(all, result, width)
 }
 
 test "any text at all gets a caption of its own, whatever the order and the repeats" (
@@ -466,15 +468,7 @@ test "any text at all gets a caption of its own, whatever the order and the repe
 
 test "captions of odd text are those of a plain model" (sample: Sample, width: Width?) {
   texts = sample.odd_texts()
-  all = texts.map(text => {
-    found = words.find(text, sample.cuts_at_hyphens)
-    Made {
-      text,
-      starts: found.map(word => Int(word.start)),
-      ends: found.map(word => Int(word.end)),
-    }
-  })
-
+  all = texts.map(text => with_own_words(text, sample.options()))
   expect_plain_captions(all, trim(texts, sample.options()), width)
 }
 
@@ -487,33 +481,37 @@ fn names_from(texts: [Text], edit rng: random.Rng) -> List<Text> {
   })
 }
 
-fn made_with_names(text: Str, options: Options) -> Made {
-  plain =
-    words.find(text, options.cuts_at_hyphens).map(word => Span { start: word.start, end: word.end })
-  found = plain_names.words(text, plain, options.names)
-  Made { text, starts: found.map(word => word.start), ends: found.map(word => word.end) }
+// A label with the words that the package finds if there are no names. Only this looks inside it,
+// since nothing else knows where the words of odd text are.
+fn with_own_words(text: Str, options: Options) -> Worded {
+  found = words.find(text, options.cuts_at_hyphens)
+  Worded { text, words: found.map(word => Span { start: word.start, end: word.end }) }
 }
 
 // Checks that each cut, and each edge of a word in a caption, is one of the model's, and that none
 // of those is inside a name.
 fn expect_names_stay_whole(texts: [Text], plain: Options, width: Int?, edit rng: random.Rng) {
   options = Options { ..plain, names: names_from(texts, edit rng) }
-  all = texts.map(text => made_with_names(text, options))
+  all = texts.map(text => with_names(with_own_words(text, options), options.names))
   result = trimmed_in_two(texts, texts.size - rng.below(min(texts.size, 3) + 1), options)
   for at, made in all {
     for name in plain_names.places(made.text, options.names) {
-      expect not (made.starts + made.ends).any(edge => name.start < edge < name.end)
+      expect not (made.starts() + made.ends()).any(edge => name.start < edge < name.end)
     }
 
     // A label's own ends aren't cuts, and may be separators.
-    edges = Made { ..made, starts: made.starts + [0], ends: made.ends + [made.text.size] }
-    expect_promises(edges, result.labels[at])
+    expect_cuts_at(
+      made.text,
+      made.starts() + [0],
+      made.ends() + [made.text.size],
+      result.labels[at],
+    )
     expect_promises_of_any(made.text, options.cuts_at_hyphens, result.labels[at])
   }
 
   expect_plain_captions(all, result, width)
 
-  worded = all.filter(made => not made.starts.is_empty()).map(made => made.text)
+  worded = all.filter(made => not made.words.is_empty()).map(made => made.text)
   expect_worthwhile_headings(Set.of(worded).keys(), options)
 }
 
