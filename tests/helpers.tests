@@ -25,3 +25,10 @@ pub fn rule_of(heading: Heading, cuts_at_hyphens: Bool = false) -> Rule {
   branch = "\{\"heading\":{json.encode(heading)}}"
   json.decode<Rule>("\{\"cuts_at_hyphens\":{cuts_at_hyphens},\"branches\":[{branch}]}")
 }
+
+// The first labels make the rule, and the rest are added later.
+pub fn trimmed_in_two(texts: [Text], first_size: Size, options: Options) -> Trimmed {
+  var result = trim(texts.first_items(first_size), options)
+  for text in texts[result.labels.size..] { result.add(text) }
+  result
+}
