@@ -3,8 +3,8 @@
 // A dash may be a minus or punctuation, so the rules ask more of it where there's more doubt.
 // - Any dash is taken for a minus just before a number or an exponent's digits, and just after "="
 //   or ":". That also keeps a range such as "10—20" whole.
-// - Only a short one is at the end of a word, or before a currency or a decimal comma. A long one
-//   is nearly always a separator there, as in "Rome— Oslo" and "Sales,—EU 27".
+// - At the end of a word, or before a currency's letters or a decimal comma, only a short one is.
+//   A long one is nearly always a separator there, as in "Rome— Oslo" and "Sales,—EU 27".
 //
 // "+", "−" and "±" aren't marks, so they're part of a word already, and are never in a run.
 
