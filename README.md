@@ -1,7 +1,15 @@
 # titletrim
-A Stet package that removes the wording that sibling labels share and lifts it into headings. It's for browser tabs, chart legends, survey columns and the like. If you have no place for nested headings, use [captions](#captions-for-a-flat-list).
+Browser tabs, chart legends and survey columns often repeat the same words in every label. This Stet package takes a list of such labels, lifts the wording that they share into headings, and leaves the part that tells each one apart. It also gives you a rule that trims later labels in the same way. If you have no place for nested headings, it can make [captions for a flat list](#captions-for-a-flat-list).
 
-Add it to your program with `stet add PATH/TO/THIS/FOLDER local/titletrim`, and then:
+## Try it
+Create a program, and add the package to it:
+
+```sh
+stet new tabs tool empty
+cd tabs
+stet add PATH/TO/THIS/FOLDER local/titletrim
+```
+Put this in src/main.stet, and then run `stet run`. It prints the text that's shown below it. The other examples on this page run in the same way.
 
 ```stet
 import local/titletrim
@@ -37,7 +45,32 @@ Settings
 Herons
 Herons - Wikipedia
 ```
-demo/main.stet also titles a legend, and saves a rule as JSON.
+For a longer example, which also titles a legend and saves a rule as JSON, run `stet run demo/main.stet` in this folder.
+
+## What's proved, and what's tested
+These promises are proved for any labels, including those that arrive later:
+- You can always get a label back exactly from its headings and its short label.
+- Different labels under the same headings have different short labels.
+- A label that's trimmed keeps at least one of its words.
+- Trimming never cuts inside a word, a number or a bracketed phrase of the [common kinds](#the-cuts-that-are-proved-safe), or inside a name that you listed.
+- The order of the labels and names that you give `trim` makes no difference, and nor do repeats.
+- Different labels get different captions, which look the same only if the labels do.
+- A caption is empty only if its label was, and it fits the width unless it's marked too wide.
+
+These are only tested, on examples and generated labels:
+- The package finds good headings, and a caption shows the right words, each of them whole. A package that trimmed nothing would satisfy the proofs.
+- The rarer kinds of word and number stay whole too, such as `U.S.A.`, `12 500` and `-CHF 50`.
+- The package tells letters, digits and separators apart correctly, and knows which texts look the same. The proofs rely on that.
+- Groups, outlines and saved rules are right, `flat` always finishes, and no input causes a panic.
+
+[The last section](#the-exact-extent-of-the-proofs-and-tests) says exactly how far each of these goes. To check them yourself, run `stet prove --thorough` and `stet test --thorough --scripts` in this folder.
+
+## How long it takes
+Trimming 10,000 labels takes about a third of a second, and captions usually take no longer than trimming. Some lists are slower:
+- The time grows with the number of labels times the number of headings, so 100,000 labels with 20,000 headings can take half a minute.
+- It can also grow with the square of a label's length, so two labels of 70 KB can take about ten seconds.
+- With 1,000 names, 10,000 labels took at most 1.6 times as long as with none. It's slower if many names and labels repeat one word over and over, as in "a a a !" and "a a a a !". That took 13 times as long, and a minute and a half for two labels of 70 KB.
+- Captions that keep clashing take another round for each word that they need. With subgroups off, 10,000 labels of 100 words that needed 100 rounds took 3 seconds, which was 15 times as long as trimming them.
 
 ## Captions for a flat list
 For a tab strip, a legend or a row of column names, call `flat`. It gives a title, and a caption for each label. Different labels always get different captions, and you can ask for them to fit a width.
@@ -93,7 +126,7 @@ fn main() {
     titletrim.Options { names: ["United States", "United Kingdom", "Costa Rica"] },
   )
 
-  Console.print(legend.outline())
+  for line in legend.outline().lines() { Console.print(line) }
 }
 ```
 ```text
@@ -132,7 +165,7 @@ Save a rule with `json.encode_deep(rule)`, and read it with `json.decode<titletr
 | `names` | `[]` | [Names to keep whole](#names-to-keep-whole), in any order. An empty one or a repeat does nothing. |
 
 ## Where it cuts
-It cuts at spaces, at separators such as `_ / | : , . =` and dashes, and beside a bracketed phrase. These stay whole:
+The package cuts at spaces, at separators such as `_ / | : , . =` and dashes, and beside a bracketed phrase. It keeps these whole:
 - words, such as `don't`, `e-mail`, `U.S.A.`, `M.Sc.`, `C++` and `student(s)`
 - numbers, such as `-3.14`, `1,000`, `12 500`, `$5`, `1e-5`, `1 1/2`, `12:30` and `2027-01-08`
 - bracketed phrases, such as `(net, in USD)`, `[0, 10)`, `<a -> b>` and `【公式】`
@@ -161,24 +194,34 @@ These can be unclear too, so each has one simple rule, which has a limit. A save
 
 **Two hyphens before a digit.** After a word, they could be a dash, or a hyphen and a minus. So they're inside one word, as in `Sales--2020`. The limit is that the word before them can't be lifted, and that the last hyphen is still taken for a minus in `Sales---2020` and `Sales--$5`. With `cuts_at_hyphens` it's a minus too, so `lr--5` gives `-5`.
 
-## What's proved, and what's tested
+## The exact extent of the proofs and tests
+### Trimming
 These are proved for every call that returns, both of `trim` and of `apply` with any rule, even one written by hand:
 - `rebuild` gives back the original label exactly.
 - Different labels with the same headings have different short labels.
 - A short label is empty only if the original was. If anything was taken out, it still has one of the original's words, whole, and that word is more than spaces and separators.
-- Every cut, under any depth of headings, is at the edge of what the package takes for a word in the original. That's not always what you'd call a word, but no cut ever falls:
-  - between two characters that are each a letter or a digit of any script, a currency sign, or one of `' ’ % + # & @`
-  - beside a hyphen between two of those, or two hyphens between one of those and a digit, unless `cuts_at_hyphens` is set. The proof covers the ASCII, Unicode, non-breaking, fullwidth, Armenian and Hebrew hyphens.
-  - between one of those characters and one of those hyphens or an en dash, as in `AA-`, if what comes next is the label's end, a space, or a separator other than a dash or a period
-  - beside one of `. , : / - – · ， ： ／ ،` between two digits
-  - between a digit and the `-`, `–` or `.` before it, unless that mark follows a letter, as in `Fig.5`, or is a second period, as in `1..5`
-  - between a digit and the comma before it, if that follows one of `= < > ≤ ≥ ≠ ≈`, with or without one of `- – − +` between them
-  - between a bracket and its partner, for the pairs `() [] {} <> （） ［］ 【】 「」 《》 ＜＞ ﹤﹥ ≪≫`. Other brackets and mixed pairs, as in `[0, 10)`, are covered too, if the brackets inside them are balanced. Angle brackets have to be a matching pair and touch what they enclose, which may have an arrow in it, as in `<a -> b>`.
+- Every cut, under any depth of headings, is at the edge of what the package takes for a word in the original.
 - No cut falls inside one of the rule's names, wherever a label has its exact text. A rule from `trim` has every name that you listed.
 - `trim` returns every label in its place, just as its rule would trim it.
 - The same labels give the same rule, whatever their order and however often each is repeated.
 - The names' order, their repeats and an empty name make no difference to the rule or to the trimmed labels.
 
+### The cuts that are proved safe
+What the package takes for a word isn't always what you'd call one. So it's also proved, for the same calls, that no cut falls in the places below. A *word character* here is a letter or a digit of any script, a currency sign, or one of `' ’ % + # & @`. A *hyphen* is the ASCII, Unicode, non-breaking, fullwidth, Armenian or Hebrew one.
+
+| What stays whole | What's proved |
+|-|-|
+| A word, as in `don't` | No cut falls between two word characters. |
+| A hyphenated word, as in `e-mail` and `Sales--2020` | Unless `cuts_at_hyphens` is set, no cut falls beside a hyphen between two word characters, or beside two hyphens between a word character and a digit. |
+| A last minus, as in `AA-` | No cut falls between a word character and a hyphen or an en dash, if what comes next is the label's end, a space, or a separator other than a dash or a period. |
+| A number, as in `3.14` and `12:30` | No cut falls beside one of `. , : / - – · ， ： ／ ،` between two digits. |
+| A sign or a point, as in `-5` and `.5` | No cut falls between a digit and the `-`, `–` or `.` before it, unless that mark follows a letter, as in `Fig.5`, or is a second period, as in `1..5`. |
+| A decimal comma, as in `p<,05` | No cut falls between a digit and the comma before it, if that follows one of `= < > ≤ ≥ ≠ ≈`, with or without one of `- – − +` between them. |
+| A bracketed phrase, as in `(net, in USD)` | No cut falls between a bracket and its partner, for the pairs `() [] {} <> （） ［］ 【】 「」 《》 ＜＞ ﹤﹥ ≪≫`. Other brackets and mixed pairs, as in `[0, 10)`, are covered too, if the brackets inside them are balanced. Angle brackets have to be a matching pair and touch what they enclose, which may have an arrow in it, as in `<a -> b>`. |
+
+The proofs on cuts rely on two jobs that are only tested. One is dividing the text into visible characters, so that an accent stays with its letter and an emoji stays whole. The other is telling which characters are letters, digits, spaces, separators, brackets and parts of arrows. Letters, digits, spaces and separators are tried on every character that Unicode has assigned.
+
+### Captions
 These are proved for every call of `flat` that returns, with any rule and at any width. A label counts as its original, or as its short text if you've edited it so that it can't be rebuilt.
 - There's one caption for each label. Different labels have different captions, and a repeated label has the same one each time.
 - Two captions look the same only if their labels do, and if those labels are different, both are shown whole. Telling whether two texts look the same is only tested.
@@ -186,17 +229,10 @@ These are proved for every call of `flat` that returns, with any rule and at any
 - A caption is marked too wide exactly when it's wider than the width. That words are dropped to make it fit is only tested.
 - With the same rule, a label's caption doesn't depend on the labels' order or on how often each is repeated.
 
-The proofs on cuts rely on two jobs that are only tested. One is dividing the text into visible characters, so that an accent stays with its letter and an emoji stays whole. The other is telling which characters are letters, digits, spaces, separators, brackets and parts of arrows. Letters, digits, spaces and separators are tried on every character that Unicode has assigned.
-
+### What's only tested
 These are only tested, on examples and generated labels:
 - These words and numbers stay whole too: abbreviations such as `U.S.A.` and `M.Sc.`, grouped digits such as `12 500`, `1e-5`, `1 1/2`, `-$5`, `-CHF 50`, `-.5`, `-,5`, a last minus beside a period or a bracket, as in `100.-`, two hyphens after one, as in `U.S.--2020`, closing quotation marks, other symbols, rarer hyphens, and a phrase that's part of a word, as in `student(s)`. The cuts in odd text are compared with a plain model, in tests/unbroken.tests.
 - Each subgroup saves enough, and the labels that are left over share no single beginning, middle or ending that's worth another. What *all* labels share is lifted, which is tested on examples alone. A package that trimmed nothing would satisfy the proofs. The grouping is greedy, so it may not be the one that saves the most.
 - A caption shows a name whole or not at all, and names join no more words than they have to. The words are compared with a plain model, in tests/plain_names.tests.
 - The title is right, and a caption shows the right words, each of them whole. Both are compared with a plain model, in tests/plain_captions.tests. Showing every label whole would satisfy the proofs.
 - `groups`, `outline` and JSON are right, `flat` always finishes, and no input causes a panic.
-
-10,000 labels take about a third of a second. The time grows with the number of labels times the number of headings, so 100,000 labels with 20,000 headings can take half a minute. It can also grow with the square of a label's length, so two labels of 70 KB can take about ten seconds.
-
-With 1,000 names, 10,000 labels took at most 1.6 times as long as with none. It's slower if many names and labels repeat one word over and over, as in "a a a !" and "a a a a !". That took 13 times as long, and a minute and a half for two labels of 70 KB.
-
-Captions usually take no longer than trimming. Labels that keep clashing take another round for each word that they need. With subgroups off, 10,000 labels of 100 words that needed 100 rounds took 3 seconds, which was 15 times as long as trimming them.
