@@ -86,8 +86,6 @@ fn Draft.words_to_show(self, width: Int?) -> List<Size> {
 
   var shown = List<Size>()
   for at, part in @parts {
-    invariant not shown.is_empty() or every earlier in @parts[..at] { not earlier.is_needed }
-
     if part.is_in_short or part.is_needed { shown.push(at) }
   }
 

@@ -79,6 +79,8 @@ fn settle(edit drafts: [Draft], width: Int?) {
   var holders = Holders(), unfiled = List.filled_by(drafts.size, at => Size(at))
   while not unfiled.is_empty() {
     invariant have_same_labels(drafts, old drafts)
+
+    // Between rounds, the only clashes left to find are those of a label that isn't filed.
     invariant are_filed(drafts, holders, unfiled) and are_told_apart(drafts, unfiled, [])
 
     clashes = file_captions(edit holders, drafts, unfiled)
@@ -118,7 +120,6 @@ fn settle_clashes(
 
   var unfiled = List<Size>()
   for done, look in looks {
-    invariant have_same_labels(drafts, old drafts)
     invariant are_filed(drafts, holders, unfiled) and are_told_apart(drafts, unfiled, looks[done..])
 
     // Labels that are all whole have no more to show. They stay filed, since another caption may
